@@ -1,0 +1,3 @@
+# Height Survey Loops
+
+A full-screen terminal program for planning and adjusting a leveling network.

@@ -1,0 +1,35 @@
+// What each key does.
+import extra/tui { Key, Mods }
+import ./app { App }
+import ./grid { Direction }
+
+// How many squares the cursor moves with Shift.
+const stride = 5
+
+table direction_of(key: Key) -> Direction? {
+  :up or :char('k') or :char('K')    => :north
+  :right or :char('l') or :char('L') => :east
+  :down or :char('j') or :char('J')  => :south
+  :left or :char('h') or :char('H')  => :west
+  else                               => none
+}
+
+// Returns false if the key has no meaning here.
+pub fn press(edit state: App, key: Key, mods: Mods) -> Bool {
+  if mods is not (:plain | :shift) { return false }
+
+  if direction_of(key) is some(direction) {
+    is_stride = mods is :shift or key is :char('A'..='Z')
+    state.move_cursor(direction, if is_stride { stride } else { 1 })
+    return true
+  }
+
+  match key {
+    :char('d') => state.toggle_tool(:road)
+    :char('e') => state.toggle_tool(:eraser)
+    :escape => state.toggle_tool(:pointer)
+    else => return false
+  }
+
+  true
+}

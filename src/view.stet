@@ -1,0 +1,26 @@
+// Lays out the screen.
+import extra/term_ui as ui
+import extra/tui { Style }
+import ./app { App, Tool }
+import ./keys
+import ./map_view
+
+table key_hints(tool: Tool) -> Str {
+  :pointer => "d draw road  e erase road  q quit"
+  :road    => "Move to lay road.  Esc stop"
+  :eraser  => "Move to erase road.  Esc stop"
+}
+
+// This runs again after every key or timer.
+pub fn show(edit state: App) {
+  ui.intercept_keys(event => event is :key(key, mods) and keys.press(edit state, key, mods))
+  if ui.is_pressed(:char('q')) { ui.quit() }
+
+  ui.label(" Height Survey Loops", style: Style { reverse: true })
+  ui.with_size((columns, rows) => {
+    state.viewport.follow(state.cursor, columns, rows)
+    ui.canvas((edit frame) => map_view.paint(edit frame, state.viewport, state))
+  })
+
+  ui.label(key_hints(state.tool), style: Style { dim: true })
+}
