@@ -10,9 +10,14 @@ pub fn Loop.meters(self, net: Network) -> Int { @steps.sum(step => net.links[ste
 // the marker where the one before it ended, or else both of those have known heights. No run is
 // walked twice, since its error could then cancel itself.
 pub spec fn is_closed(net: Network, steps: [Step]) -> Bool {
-  every i in 0..steps.size {
+  walks_each_run_once(steps) and every i in 0..steps.size {
     carries_over(net, steps[i], steps[if i + 1 == steps.size { 0 } else { i + 1 }])
-      and every j in 0..i { steps[j].run != steps[i].run }
+  }
+}
+
+pub spec fn walks_each_run_once(steps: [Step]) -> Bool {
+  every i in 0..steps.size {
+    every j in 0..i { steps[j].run != steps[i].run }
   }
 }
 
