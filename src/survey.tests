@@ -1,0 +1,51 @@
+import ./grid
+
+fn at(x: grid.Coordinate) -> Square { Square { x, y: 0 } }
+
+// A straight road of five squares, with a run from A at one end to B in the middle.
+fn street() -> Survey {
+  var survey = Survey()
+  for x in 0..5 { survey.add_road(at(x)) }
+  survey.add_marker(at(0), "A")
+  survey.add_marker(at(2), "B")
+  survey.add_run([at(0), at(1), at(2)])
+  survey
+}
+
+test "a marker needs a free square of road, and a name of its own" {
+  var survey = street()
+  expect survey.add_marker(at(9), "C") fails :off_road
+  expect survey.add_marker(at(2), "C") fails :has_marker
+  expect survey.add_marker(at(3), "A") fails :name_taken
+  expect survey.rename_marker(at(2), each("", " ", "a\x1bb")) fails :bad_name
+  survey.rename_marker(at(2), "B")
+  expect survey == street() and survey.unused_name() == "C"
+}
+
+expect [0, 25, 26, 701, 702].map(number => letters(number)) == ["A", "Z", "AA", "ZZ", "AAA"]
+
+test "a run has to follow roads between two markers" {
+  var survey = street()
+  expect survey.add_run([at(0), at(2)]) fails :broken_route
+  expect survey.add_run([at(0), at(1)]) fails :no_marker
+  expect survey.add_run([at(0), at(1), at(0)]) fails :same_marker
+  expect survey.add_run([at(0), at(-1), at(0), at(1), at(2)]) fails :off_road
+  expect survey.remove_road(at(1)) fails :road_in_use
+  expect survey == street()
+}
+
+test "a marker takes its own runs with it, and the others keep their ends" {
+  var survey = street()
+  survey.add_marker(at(4), "C")
+  survey.add_run([at(4), at(3), at(2)])
+  survey.remove_marker(at(0))
+  expect survey.planned_network().links == [Link { from: 1, to: 0, meters: 200 }]
+}
+
+test "a run's length comes from the map unless it's given" {
+  var survey = street()
+  survey.square_meters = 250
+  expect survey.planned_network().links[0].meters == 500
+  survey.set_meters(0, 431)
+  expect survey.planned_network().links[0].meters == 431
+}
