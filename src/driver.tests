@@ -2,12 +2,13 @@
 import extra/term_ui as ui
 import extra/tui { Frame }
 import ./app { App }
+import ./survey { Survey }
 import ./view
 
 pub data Driver { state: App, session: ui.Session }
 
-pub fn Driver.new(take state: App = App {}, size: (Int, Int) = (80, 24)) -> Driver {
-  Driver { state, session: ui.Session.new(size) }
+pub fn Driver.new(take opened: Survey = Survey(), size: (Int, Int) = (80, 24)) -> Driver {
+  Driver { state: App(opened), session: ui.Session.new(size) }
 }
 
 pub fn Driver.frame(edit self) -> Frame {

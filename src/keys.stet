@@ -14,8 +14,14 @@ table direction_of(key: Key) -> Direction? {
   else                               => none
 }
 
-// Returns false if the key has no meaning here.
+// Returns false if the key has no meaning here, or is for the open prompt.
 pub fn press(edit state: App, key: Key, mods: Mods) -> Bool {
+  state.notice = ""
+  if state.prompt is not none {
+    if key is :escape { state.prompt = none }
+    return key is :escape
+  }
+
   if mods is not (:plain | :shift) { return false }
 
   if direction_of(key) is some(direction) {
@@ -27,6 +33,9 @@ pub fn press(edit state: App, key: Key, mods: Mods) -> Bool {
   match key {
     :char('d') => state.toggle_tool(:road)
     :char('e') => state.toggle_tool(:eraser)
+    :char('m') => state.place_marker()
+    :char('f') => state.fix_height()
+    :char('X') => state.remove_marker()
     :escape => state.toggle_tool(:pointer)
     else => return false
   }

@@ -7,6 +7,7 @@ import screen_io { ScreenIo }
 import terminal
 import extra/term_ui as ui
 import ./app { App }
+import ./survey { Survey }
 import ./view
 
 // Plans and adjusts a network of survey runs.
@@ -33,7 +34,7 @@ fn run_on_screen(edit app: App) -> ui.Ending {
 
 fn main() -> u8 {
   _ = cli.read<Options>("heightloops") catch e { return cli.report(e) }
-  var app = App {}
+  var app = App(Survey())
   ending = run_on_screen(edit app) catch e {
     return io.report(1, "heightloops: can't use the terminal: {e}")
   }

@@ -4,8 +4,11 @@
 // All markers of known height count as one *node*, the ground, since a height can be carried from
 // any of them to any other without a run. A path between known heights is then just another loop.
 
-// A height or a difference of heights in meters, to a tenth of a millimeter.
-pub type Height = Decimal(4) where -100_000 <= it <= 100_000
+// Meters, to a tenth of a millimeter.
+pub type Elevation = Decimal(4)
+
+// A height or a rise that the user gives. A sum of these is an Elevation.
+pub type Height = Elevation where -100_000 <= it <= 100_000
 
 pub type Meters = Int where it >= 1
 

@@ -24,9 +24,7 @@ pub fn Viewport.shows(self, square: Square) -> Bool {
 }
 
 // Returns the square's first column and its row.
-pub fn Viewport.cell(self, square: Square) -> (Int, Int) {
-  (2 * (square.x - @left), square.y - @top)
-}
+fn Viewport.cell(self, square: Square) -> (Int, Int) { (2 * (square.x - @left), square.y - @top) }
 
 // A line's glyphs, indexed by the sides that it leaves a square through. Each side is one bit, in
 // the order of `Direction`.
@@ -36,23 +34,60 @@ pub table Line | glyphs: Str {
 
 pub data Pen { line: Line, style: Style }
 
-pub fn Line.glyph(self, sides: [Direction]) -> Char {
+fn Line.glyph(self, sides: [Direction]) -> Char {
   @glyphs.char_list()[sides.sum(side => 1 << Int(side))]
 }
 
-// Draws one square of a line, which leaves it through the given sides.
-pub fn draw_square(
-  edit frame: Frame,
+// A picture of the squares in a viewport. Whatever is drawn later covers what was there.
+pub type Sketch {
   viewport: Viewport,
-  square: Square,
-  sides: [Direction],
-  pen: Pen,
-) {
-  (column, row) = viewport.cell(square)
-  frame.put(column, row, "{pen.line.glyph(sides)}", pen.style)
+  frame: Frame,
+  used_cells: Set<(Int, Int)>,  // by column and row, so that labels can keep clear of them
+}
+
+pub fn Sketch.new(viewport: Viewport) -> Sketch {
+  Sketch { viewport, frame: Frame.new((2 * viewport.width, viewport.height)), used_cells: Set() }
+}
+
+pub fn Sketch.show(self, edit frame: Frame) { frame.put_frame(0, 0, @frame) }
+
+fn Sketch.put(edit self, column: Int, row: Int, text: Str, style: Style) {
+  @frame.put(column, row, text, style)
+  for offset in 0..tui.display_width(text) { @used_cells.add((column + offset, row)) }
+}
+
+pub fn Sketch.draw_symbol(edit self, square: Square, symbol: Str, style: Style) {
+  (column, row) = @viewport.cell(square)
+  if @viewport.shows(square) { @put(column, row, symbol, style) }
+}
+
+// Draws one square of a line, which leaves it through the given sides.
+pub fn Sketch.draw_square(edit self, square: Square, sides: [Direction], pen: Pen) {
+  (column, row) = @viewport.cell(square)
+  @put(column, row, "{pen.line.glyph(sides)}", pen.style)
   if sides.has(:east) {
-    frame.put(column + 1, row, "{pen.line.glyph([:east, :west])}", pen.style)
+    @put(column + 1, row, "{pen.line.glyph([:east, :west])}", pen.style)
   }
+}
+
+// Writes a name beside a square. It's shortened if it would hide anything, and left out if there's
+// no room at all.
+pub fn Sketch.draw_label(edit self, square: Square, name: Str, style: Style) {
+  if not @viewport.shows(square) { return }
+  (column, row) = @viewport.cell(square)
+  for label in [copy name, tui.truncate(name, 4), tui.truncate(name, 2)] {
+    width = tui.display_width(label)
+    (right, left) = (column + 1, column - width)
+    for (x, y) in [(right, row - 1), (left, row - 1), (right, row + 1), (left, row + 1)] {
+      if @has_room(x, y, width) { return @put(x, y, label, style) }
+    }
+  }
+}
+
+fn Sketch.has_room(self, column: Int, row: Int, width: Size) -> Bool {
+  0 <= column <= @frame.columns - width
+    and 0 <= row < @frame.rows
+    and every x in column..column + width { not @used_cells.has((x, row)) }
 }
 
 test "the viewport shows the cursor at any size" (cursor: Square, columns: u8, rows: u8) {

@@ -6,7 +6,7 @@ import ./keys
 import ./map_view
 
 table key_hints(tool: Tool) -> Str {
-  :pointer => "d draw road  e erase road  q quit"
+  :pointer => "d draw road  m marker  f fix height  q quit"
   :road    => "Move to lay road.  Esc stop"
   :eraser  => "Move to erase road.  Esc stop"
 }
@@ -19,8 +19,20 @@ pub fn show(edit state: App) {
   ui.label(" Height Survey Loops", style: Style { reverse: true })
   ui.with_size((columns, rows) => {
     state.viewport.follow(state.cursor, columns, rows)
-    ui.canvas((edit frame) => map_view.paint(edit frame, state.viewport, state))
+    ui.canvas((edit frame) => map_view.paint(edit frame, state))
   })
 
-  ui.label(key_hints(state.tool), style: Style { dim: true })
+  ui.label(state.notice, style: Style { color: :yellow, bold: true })
+  input_line(edit state)
+}
+
+fn input_line(edit state: App) {
+  edit prompt = state.prompt else return ui.label(key_hints(state.tool), style: Style { dim: true })
+  var is_entered = false
+  ui.row(gap: 1, () => {
+    ui.label(prompt.question.wording(state.survey.value), style: Style { bold: true })
+    is_entered = ui.text_input("answer", edit prompt.typed)
+  })
+
+  if is_entered { state.answer() }
 }
