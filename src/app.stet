@@ -1,15 +1,24 @@
 // The state of the interface, and what the user can do to it.
+part selection
+
+import ./checks { Checks }
 import ./grid { Direction, Square }
 import ./questions { Prompt, Question }
 import ./sketch { Viewport }
 import ./survey { Refusal, Survey }
 
 // What moving the cursor does.
-pub type Tool = pointer | road | eraser
+pub type Tool = pointer | road | eraser | run(Drawing)
+
+// A run that's being drawn. `settled` goes from its first marker to the last point that the user
+// chose. `whole` carries on to the cursor, and is none if no road leads there.
+pub data Drawing { settled: List<Square>, whole: List<Square>? }
 
 // This is copied for every key, so whatever is large is Frozen.
 pub data App {
   survey: Frozen<Survey>,
+  plan: Frozen<Checks>,
+  selected: Size = 0,  // a row of the list
   cursor: Square = Square { x: 0, y: 0 },
   tool: Tool = :pointer,
   viewport: Viewport = Viewport {},
@@ -17,7 +26,9 @@ pub data App {
   notice: Text = "",  // shown until the next key
 }
 
-pub fn App.new(take opened: Survey) -> App { App { survey: Frozen.of(opened) } }
+pub fn App.new(take opened: Survey) -> App {
+  App { plan: Frozen.of(Checks.of(opened.planned_network())), survey: Frozen.of(opened) }
+}
 
 // Every change to the survey comes through here. If it's refused, this says why and returns false.
 fn App.change(edit self, apply: fn(edit Survey) fails Refusal) -> ignorable Bool {
@@ -28,7 +39,15 @@ fn App.change(edit self, apply: fn(edit Survey) fails Refusal) -> ignorable Bool
   }
 
   @survey = Frozen.of(changed)
+  @refresh()
   true
+}
+
+// Works out again whatever a change to the survey has affected.
+fn App.refresh(edit self) {
+  planned = @survey.planned_network()
+  if planned != @plan.net { @plan = Frozen.of(Checks.of(planned)) }
+  @selected = min(@selected, max(@row_count() - 1, 0))
 }
 
 pub fn App.move_cursor(edit self, direction: Direction, squares: Size) {
@@ -36,6 +55,8 @@ pub fn App.move_cursor(edit self, direction: Direction, squares: Size) {
     @cursor = @cursor.step(direction) else return
     @use_tool()
   }
+
+  @select_at_cursor()
 }
 
 // Picks up a tool and uses it where the cursor is, or puts it down if it's already in hand.
@@ -50,8 +71,43 @@ fn App.use_tool(edit self) {
     :pointer => {}
     :road => @change(draft => draft.add_road(square))
     :eraser => @change(draft => draft.remove_road(square))
+    :run(Drawing { settled, .. }) => {
+      last = settled.size - 1
+      rest = grid.route(@survey.roads, settled[last], square)
+      @tool = :run(Drawing { settled, whole: rest.map(squares => settled[..last] + squares) })
+    }
   }
 }
+
+pub fn App.start_run(edit self) {
+  if not @survey.markers.has(@cursor) { return @say("A run has to start at a marker.") }
+  @tool = :run(Drawing { settled: [@cursor], whole: [@cursor] })
+}
+
+// At a marker, this ends the run and starts the next one. Elsewhere, it pins the route so far.
+pub fn App.extend_run(edit self, drawn: Drawing) {
+  route = drawn.whole else return @say("No road leads there.")
+  if not @survey.markers.has(@cursor) {
+    @tool = :run(Drawing { settled: route, whole: route })
+  } else if @change(draft => draft.add_run(route)) {
+    @selected = @survey.runs.size - 1
+    @start_run()
+  }
+}
+
+pub fn App.remove_run(edit self) {
+  run = @run_to_change() else return
+  @change(draft => draft.remove_run(run))
+}
+
+// Returns the run that a command applies to, or says that there's none.
+fn App.run_to_change(edit self) -> Size? {
+  run = @selected_run()
+  if run is none { @say("Select a run first.") }
+  run
+}
+
+fn App.say(edit self, message: Str) { @notice = message }
 
 // Places a marker at the cursor, or asks for a new name for the one that's there.
 pub fn App.place_marker(edit self) {
@@ -69,7 +125,7 @@ pub fn App.fix_height(edit self) {
   if @survey.markers.has(@cursor) {
     @ask(:height(@cursor))
   } else {
-    @notice = Refusal.no_marker.message
+    @say(Refusal.no_marker.message)
   }
 }
 

@@ -1,6 +1,6 @@
 // Types at the interface with no terminal, for the tests of other modules.
 import extra/term_ui as ui
-import extra/tui { Frame }
+import extra/tui { Color, Frame }
 import ./app { App }
 import ./survey { Survey }
 import ./view
@@ -19,4 +19,9 @@ pub fn Driver.frame(edit self) -> Frame {
 pub fn Driver.press(edit self, keys: Str) -> Text {
   @session.send_keys(keys, uses_alt: false)
   @frame().text()
+}
+
+// Returns the color in which this text first appears on the screen.
+pub fn Driver.color_of(edit self, text: Str) -> Color? {
+  @frame().runs().flat_map(line => line).first_where(run => run.text.contains(text))?.style.color
 }

@@ -6,6 +6,9 @@ import ./grid { Direction }
 // How many squares the cursor moves with Shift.
 const stride = 5
 
+// How many rows Page Up and Page Down move the selection.
+const page_rows = 10
+
 table direction_of(key: Key) -> Direction? {
   :up or :char('k') or :char('K')    => :north
   :right or :char('l') or :char('L') => :east
@@ -30,13 +33,28 @@ pub fn press(edit state: App, key: Key, mods: Mods) -> Bool {
     return true
   }
 
+  if state.tool is :run(drawing) and key is :enter | :char(' ') | :char('r') {
+    state.extend_run(drawing)
+    return true
+  }
+
+  // Any other command puts down the tool, since it may remove what that depends on.
+  if key is not (:char('d') | :char('e') | :char('m')) or state.tool is :run(_) {
+    state.tool = :pointer
+  }
+
   match key {
+    :tab => state.move_selection(if mods is :shift { -1 } else { 1 })
+    :page_down => state.move_selection(page_rows)
+    :page_up => state.move_selection(-page_rows)
+    :char('r') => state.start_run()
+    :char('x') => state.remove_run()
     :char('d') => state.toggle_tool(:road)
     :char('e') => state.toggle_tool(:eraser)
     :char('m') => state.place_marker()
     :char('f') => state.fix_height()
     :char('X') => state.remove_marker()
-    :escape => state.toggle_tool(:pointer)
+    :escape => {}
     else => return false
   }
 

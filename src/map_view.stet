@@ -2,10 +2,12 @@
 import extra/tui { Frame, Style }
 import ./app { App }
 import ./grid { Direction }
+import ./looks { Look }
 import ./sketch { Pen, Sketch }
 import ./survey { Marker }
 
 const road_pen = Pen { line: :thin, style: Style { dim: true } }
+const new_run_pen = Pen { line: :thick, style: Style { color: :cyan, bold: true } }
 
 pub fn paint(edit frame: Frame, state: App) {
   var map = Sketch(state.viewport)
@@ -14,6 +16,11 @@ pub fn paint(edit frame: Frame, state: App) {
     if not state.viewport.shows(square) { continue }
     sides = Direction.all.filter(side => square.step(side) is some(next) and roads.has(next))
     map.draw_square(square, sides, road_pen)
+  }
+
+  draw_runs(edit map, state)
+  if state.tool is :run(drawing) {
+    map.draw_route(drawing.whole else drawing.settled, new_run_pen)
   }
 
   for square, marker in state.survey.markers {
@@ -27,6 +34,25 @@ pub fn paint(edit frame: Frame, state: App) {
   at_cursor = state.survey.markers.get(state.cursor).map(marker => symbol(marker)) else "+"
   map.draw_symbol(state.cursor, at_cursor, Style { reverse: true, bold: true })
   map.show(edit frame)
+}
+
+// Where runs share a road, the one that most needs attention is on top.
+fn draw_runs(edit map: Sketch, state: App) {
+  run_looks = looks.of_plan(state.plan.value)
+  for layer in Look.all {
+    for run, look in run_looks {
+      if look == layer { map.draw_route(state.survey.runs[run].route, look.pen()) }
+    }
+  }
+
+  if state.tool is not :pointer { return }
+  for run in state.highlighted_runs() {
+    pen = run_looks[run].pen()
+    map.draw_route(state.survey.runs[run].route, Pen {
+      ..pen,
+      style: Style { ..pen.style, reverse: true },
+    })
+  }
 }
 
 fn symbol(marker: Marker) -> Text {

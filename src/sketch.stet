@@ -30,6 +30,9 @@ fn Viewport.cell(self, square: Square) -> (Int, Int) { (2 * (square.x - @left), 
 // the order of `Direction`.
 pub table Line | glyphs: Str {
   thin         | "·╵╶└╷│┌├╴┘─┴┐┤┬┼"
+  dashed       | "·╹╺┗╻┇┏┣╸┛╍┻┓┫┳╋"
+  thick        | "·╹╺┗╻┃┏┣╸┛━┻┓┫┳╋"
+  double       | "·║═╚║║╔╠═╝═╩╗╣╦╬"
 }
 
 pub data Pen { line: Line, style: Style }
@@ -38,15 +41,23 @@ fn Line.glyph(self, sides: [Direction]) -> Char {
   @glyphs.char_list()[sides.sum(side => 1 << Int(side))]
 }
 
+pub fn Line.across(self) -> Text { "{@glyph([:east, :west])}" }
+
 // A picture of the squares in a viewport. Whatever is drawn later covers what was there.
 pub type Sketch {
   viewport: Viewport,
   frame: Frame,
   used_cells: Set<(Int, Int)>,  // by column and row, so that labels can keep clear of them
+  route_sides: Map<Square, List<Direction>>,  // so that routes that meet are drawn as a junction
 }
 
 pub fn Sketch.new(viewport: Viewport) -> Sketch {
-  Sketch { viewport, frame: Frame.new((2 * viewport.width, viewport.height)), used_cells: Set() }
+  Sketch {
+    viewport,
+    frame: Frame.new((2 * viewport.width, viewport.height)),
+    used_cells: Set(),
+    route_sides: Map(),
+  }
 }
 
 pub fn Sketch.show(self, edit frame: Frame) { frame.put_frame(0, 0, @frame) }
@@ -65,8 +76,20 @@ pub fn Sketch.draw_symbol(edit self, square: Square, symbol: Str, style: Style) 
 pub fn Sketch.draw_square(edit self, square: Square, sides: [Direction], pen: Pen) {
   (column, row) = @viewport.cell(square)
   @put(column, row, "{pen.line.glyph(sides)}", pen.style)
-  if sides.has(:east) {
-    @put(column + 1, row, "{pen.line.glyph([:east, :west])}", pen.style)
+  if sides.has(:east) { @put(column + 1, row, pen.line.across(), pen.style) }
+}
+
+pub fn Sketch.draw_route(edit self, route: [Square], pen: Pen) {
+  for i, square in route {
+    if not @viewport.shows(square) { continue }
+    neighbors = route[max(i - 1, 0)..min(i + 2, route.size)]
+    own_sides = neighbors.filter_map(neighbor => square.direction_to(neighbor))
+    (column, row) = @viewport.cell(square)
+    if own_sides.has(:east) { @put(column + 1, row, pen.line.across(), pen.style) }
+
+    edit sides = @route_sides.get_or_insert(square, [])
+    for side in own_sides { sides.push_unique(side) }
+    @put(column, row, "{pen.line.glyph(sides)}", pen.style)
   }
 }
 

@@ -3,13 +3,18 @@ import extra/term_ui as ui
 import extra/tui { Style }
 import ./app { App, Tool }
 import ./keys
+import ./looks
 import ./map_view
+import ./panel
 
 table key_hints(tool: Tool) -> Str {
-  :pointer => "d draw road  m marker  f fix height  q quit"
+  :pointer => "d draw road  m marker  f fix height  r run  q quit"
   :road    => "Move to lay road.  Esc stop"
   :eraser  => "Move to erase road.  Esc stop"
+  :run(_)  => "Move along the roads.  Enter ends the run at a marker, or pins it.  Esc stop"
 }
+
+const panel_columns = 38
 
 // This runs again after every key or timer.
 pub fn show(edit state: App) {
@@ -17,13 +22,23 @@ pub fn show(edit state: App) {
   if ui.is_pressed(:char('q')) { ui.quit() }
 
   ui.label(" Height Survey Loops", style: Style { reverse: true })
+  ui.row(height: :fill, () => {
+    ui.column(width: :fill, () => map_pane(edit state))
+    ui.separator()
+    ui.column(width: :fixed(panel_columns), () => panel.show(state))
+  })
+
+  ui.label(state.notice, style: Style { color: :yellow, bold: true })
+  input_line(edit state)
+}
+
+fn map_pane(edit state: App) {
   ui.with_size((columns, rows) => {
     state.viewport.follow(state.cursor, columns, rows)
     ui.canvas((edit frame) => map_view.paint(edit frame, state))
   })
 
-  ui.label(state.notice, style: Style { color: :yellow, bold: true })
-  input_line(edit state)
+  ui.styled_text(looks.legend(looks.in_plan, looks.of_plan(state.plan.value)), wraps: false)
 }
 
 fn input_line(edit state: App) {

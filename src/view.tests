@@ -38,3 +38,45 @@ test "a bad answer keeps the prompt open, and Esc drops it" {
   expect not planner.press("\x1b").contains("12,5")
   expect planner.state.survey.markers.values()[0].height is none
 }
+
+// A square block, with markers A to D clockwise from its top left corner, where the cursor is.
+const block = "dmLmJmHmK\x1b"
+
+test "runs are colored by how well they're checked, as they're drawn" {
+  var planner = Driver()
+  var screen = planner.press(block + "rL\rJ\rH\r\x1b")
+  expect screen.contains("●╍╍╍╍╍╍╍╍╍●") and screen.contains("3 unchecked")
+  expect planner.color_of("╍") == :red
+
+  screen = planner.press("rK\r\x1b")
+  expect screen.contains("4 caught") and planner.color_of("━") == :yellow
+  expect screen.contains("#1 A→B, #2")
+
+  screen = planner.press("rL\r\x1b")
+  expect screen.contains("3 caught") and screen.contains("2 located")
+  expect planner.color_of("═") == :green
+}
+
+test "a run takes the shortest road, unless it's pinned to another" {
+  var planner = Driver()
+  _ = planner.press(block + "rL\rJh\rHlK\r")
+  expect planner.state.plan.net.links.map(link => link.meters) == [500, 1500]
+}
+
+test "a run is refused without a marker or a road" {
+  var planner = Driver()
+  expect planner.press(block + "lr").contains("has to start at a marker")
+  expect planner.press("hr\r").contains("has to end at another marker")
+  expect planner.press("k\r").contains("No road leads there")
+  expect planner.press("\x1bx").contains("Select a run first")
+}
+
+test "the cursor and the list select runs together" {
+  var planner = Driver()
+  _ = planner.press(block + "rL\rJ\r\x1bk")
+  expect planner.state.selected == 1
+  _ = planner.press("\x1b[Z")
+  expect planner.state.selected == 0 and planner.state.cursor == Square { x: 3, y: 0 }
+  screen = planner.press("x")
+  expect screen.contains("B→C") and not screen.contains("A→B")
+}

@@ -1,0 +1,31 @@
+// Names and quantities as they're shown.
+import ./grid { Square }
+import ./survey { Survey }
+
+pub fn route_name(current: Survey, route: [Square]) -> Text {
+  "{current.markers[route[0]].name}→{current.markers[route[route.size - 1]].name}"
+}
+
+pub fn run_name(current: Survey, run: Size) -> Text { route_name(current, current.runs[run].route) }
+
+// A run's name with its number, since two runs may join the same markers.
+pub fn run_title(current: Survey, run: Size) -> Text { "#{run + 1} {run_name(current, run)}" }
+
+const max_named_runs = 6
+
+// Lists runs as alternatives, as in "#1 A→B, #2 B→C or #3 C→D".
+pub fn any_of(current: Survey, runs: [Size]) -> Text {
+  require not runs.is_empty()
+
+  var names = runs.first_items(max_named_runs).map(run => run_title(current, run))
+  if runs.size > names.size {
+    names.push((runs.size - names.size).with_noun("other", "others"))
+  }
+
+  last = names.pop() else panic("there's at least one run")
+  if names.is_empty() { last } else { "{names.join(", ")} or {last}" }
+}
+
+pub fn length(meters: Int) -> Text {
+  if meters < 1000 { "{meters} m" } else { "{(F64(meters) / 1000.0).to_fixed(1)} km" }
+}
