@@ -14,9 +14,15 @@ pub type Tool = pointer | road | eraser | run(Drawing)
 // chose. `whole` carries on to the cursor, and is none if no road leads there.
 pub data Drawing { settled: List<Square>, whole: List<Square>? }
 
+// Each step holds a whole survey, so this bounds the memory.
+const undo_steps = 100
+
 // This is copied for every key, so whatever is large is Frozen.
 pub data App {
   survey: Frozen<Survey>,
+  past: List<Frozen<Survey>> = [],
+  future: List<Frozen<Survey>> = [],  // what has been undone
+  is_in_stroke: Bool = false,         // whether the tool in hand has changed the roads yet
   plan: Frozen<Checks>,
   selected: Size = 0,  // a row of the list
   cursor: Square = Square { x: 0, y: 0 },
@@ -38,9 +44,29 @@ fn App.change(edit self, apply: fn(edit Survey) fails Refusal) -> ignorable Bool
     return false
   }
 
+  if changed == @survey.value { return true }
+
+  // All of the road that's laid or erased in one stroke is undone together.
+  is_stroke = @tool is :road | :eraser
+  if not (is_stroke and @is_in_stroke) { @past.push(@survey) }
+  if @past.size > undo_steps { _ = @past.remove(0) }
+  @is_in_stroke = is_stroke
+  @future.clear()
   @survey = Frozen.of(changed)
   @refresh()
   true
+}
+
+pub fn App.undo(edit self) {
+  earlier = @past.pop() else return @say("There's nothing to undo.")
+  @future.push(replace(edit @survey, earlier))
+  @refresh()
+}
+
+pub fn App.redo(edit self) {
+  later = @future.pop() else return @say("There's nothing to redo.")
+  @past.push(replace(edit @survey, later))
+  @refresh()
 }
 
 // Works out again whatever a change to the survey has affected.
@@ -62,6 +88,7 @@ pub fn App.move_cursor(edit self, direction: Direction, squares: Size) {
 // Picks up a tool and uses it where the cursor is, or puts it down if it's already in hand.
 pub fn App.toggle_tool(edit self, tool: Tool) {
   @tool = if @tool == tool { :pointer } else { tool }
+  @is_in_stroke = false
   @use_tool()
 }
 

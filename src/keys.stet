@@ -48,6 +48,8 @@ pub fn press(edit state: App, key: Key, mods: Mods) -> Bool {
     :page_down => state.move_selection(page_rows)
     :page_up => state.move_selection(-page_rows)
     :char('r') => state.start_run()
+    :char('u') => state.undo()
+    :char('U') => state.redo()
     :char('x') => state.remove_run()
     :char('d') => state.toggle_tool(:road)
     :char('e') => state.toggle_tool(:eraser)

@@ -80,3 +80,20 @@ test "the cursor and the list select runs together" {
   screen = planner.press("x")
   expect screen.contains("B→C") and not screen.contains("A→B")
 }
+
+test "undo takes back a change or a whole stroke of road, and redo restores it" {
+  var planner = Driver()
+  expect planner.press("dLddJ\x1bmu").contains("┐") and planner.state.survey.markers.is_empty()
+  _ = planner.press("u")
+  expect planner.state.survey.roads.size == 6
+  expect planner.press("uu").contains("nothing to undo") and planner.state.survey.roads.is_empty()
+  expect planner.press("UUU").contains("●")
+  expect planner.press("uLdU").contains("nothing to redo")
+}
+
+test "undo brings back a marker's runs, and stops the run that's being drawn" {
+  var planner = Driver()
+  expect planner.press(block + "rL\rJ\r\x1bKX").contains("0 unchecked")
+  expect planner.press("u").contains("2 unchecked")
+  expect planner.press("rJu").contains("1 unchecked") and planner.state.tool is :pointer
+}
