@@ -20,6 +20,7 @@ const undo_steps = 100
 // This is copied for every key, so whatever is large is Frozen.
 pub data App {
   survey: Frozen<Survey>,
+  revision: Int = 0,  // goes up whenever the survey changes
   past: List<Frozen<Survey>> = [],
   future: List<Frozen<Survey>> = [],  // what has been undone
   is_in_stroke: Bool = false,         // whether the tool in hand has changed the roads yet
@@ -29,7 +30,8 @@ pub data App {
   tool: Tool = :pointer,
   viewport: Viewport = Viewport {},
   prompt: Prompt? = none,
-  notice: Text = "",  // shown until the next key
+  notice: Text = "",           // shown until the next key
+  save_problem: Text? = none,  // why the last save failed
 }
 
 pub fn App.new(take opened: Survey) -> App {
@@ -71,6 +73,7 @@ pub fn App.redo(edit self) {
 
 // Works out again whatever a change to the survey has affected.
 fn App.refresh(edit self) {
+  @revision += 1
   planned = @survey.planned_network()
   if planned != @plan.net { @plan = Frozen.of(Checks.of(planned)) }
   @selected = min(@selected, max(@row_count() - 1, 0))

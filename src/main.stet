@@ -1,45 +1,96 @@
-// heightloops
+// heightloops FILE
 //
-// Plans and adjusts a network of survey runs, on a full screen.
+// Plans and adjusts a network of survey runs, on a full screen. FILE is saved as it changes.
 import cli
 import io
 import screen_io { ScreenIo }
+import system
 import terminal
 import extra/term_ui as ui
 import ./app { App }
 import ./survey { Survey }
+import ./survey_file { SurveyFile }
 import ./view
 
-// Plans and adjusts a network of survey runs.
-data Options is cli.Cli {}
+// Plans and adjusts a network of survey runs, which is kept in FILE. Press ? in it for help.
+data Options { file: cli.File }
+
+Options is cli.Cli { file as "FILE" }
 
 // How long the program has to finish after a signal such as SIGTERM.
 const time_to_stop = 5s
 
+const save_interval = 500ms
+
 // Without Alt, Esc and a quick second key are read as two keys.
 const screen_options = ui.Options { uses_mouse: false, uses_alt: false }
 
+type Failure { message: LogLine }
+
+// `saved_revision` is the App's revision when it was opened or last saved.
+type State { app: App, file: SurveyFile, saved_revision: Int = 0 }
+
+fn State.is_saved(self) -> Bool { @saved_revision == @app.revision }
+
+fn State.save(edit self) {
+  @file.save(@app.survey.value)
+  @saved_revision = @app.revision
+  @app.save_problem = none
+}
+
+// After a failure the work goes on, and the save is tried again.
+fn autosave(edit state: State) {
+  if not state.is_saved() and ui.every("save", save_interval) {
+    state.save() catch e { state.app.save_problem = "{e}" }
+  }
+}
+
+fn open(options: Options) -> State {
+  (file, found) = survey_file.open(options.file.path()) catch e {
+    fail Failure {
+      message: match e {
+        io.Error(problem) => "can't read the survey: {problem}"
+        survey_file.Invalid(invalid) =>
+          "that file isn't a valid survey: {system.unquoted_line(invalid.reason)}"
+      },
+    }
+  }
+
+  State { app: App(found else Survey()), file }
+}
+
 // Takes over the terminal, runs the view until it ends, and then puts the terminal back.
-fn run_on_screen(edit app: App) -> ui.Ending {
+fn run_on_screen(edit state: State) -> ui.Ending {
   (ending, received) = terminal.full_screen(time_to_stop, screen => with ScreenIo = screen.io() {
-    ui.run(edit app, screen_options, (edit draft, edit provider) => with ui.View = edit provider {
-      view.show(edit draft)
+    ui.run(edit state, screen_options, (edit draft, edit provider) => with ui.View = edit provider {
+      view.show(edit draft.app)
+      autosave(edit draft)
     })
-  })
+  }) catch e {
+    fail Failure { message: "can't use the terminal: {e}" }
+  }
 
   // If a signal stopped the program, it exits by that signal once main has returned.
   if received is some(signal) { Signals.exit_with_signal(signal) }
   ending
 }
 
-fn main() -> u8 {
-  _ = cli.read<Options>("heightloops") catch e { return cli.report(e) }
-  var app = App(Survey())
-  ending = run_on_screen(edit app) catch e {
-    return io.report(1, "heightloops: can't use the terminal: {e}")
+fn run(options: Options) -> ui.Ending {
+  var state = open(options)
+  ending = run_on_screen(edit state)
+  if not state.is_saved() {
+    state.save() catch e {
+      Console.print(survey_file.encode(state.app.survey.value))
+      fail Failure { message: "can't save the survey, so it's printed above: {e}" }
+    }
   }
 
-  // Save the user's work however it ended, but act on what they chose only after a quit.
+  ending
+}
+
+fn main() -> u8 {
+  options = cli.read<Options>("heightloops") catch e { return cli.report(e) }
+  ending = run(options) catch failure { return io.report(1, "heightloops: {failure.message}") }
   match ending {
     :quit => 0
     :interrupted => 130  // as a shell reports Ctrl-C

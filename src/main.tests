@@ -1,38 +1,104 @@
-// These tests run the real main on a fake terminal. Time is simulated, so waiting takes no time.
-import sockets { FakeSignals }
-import system { FakeEnv, FakeLog, FakeStdin, FakeStdout }
-import unix { FakeTerminal }
-
-with Env = FakeEnv.new(),
-  Log = FakeLog.new(),
-  Signals = FakeSignals.new(),
-  Stdin = FakeStdin { input: [], stays_open: true },
-  Stdout, Console = FakeStdout.new(),
-  Terminal = FakeTerminal.new()
-
-test "q quits, and the terminal is put back" {
-  // If the q were lost, the program would rightly keep running.
-  run_as_written()
-  Stdin.after(1s, "d")
-  Stdin.after(2s, "q")
-  expect main() == 0 and Terminal.mode is :normal
-  expect Stdout.out.contains("Height Survey Loops")
+// These tests run the real main on a simulated machine.
+import extra/tui
+import server/scenarios {
+  HostProcess, becomes_true, main_host, read_file, run_command, start_command, write_file,
 }
 
-test "Ctrl-C isn't a success" {
-  run_as_written()
-  Stdin.after(1s, "\x03")
-  expect main() == 130
+fn screen(process: HostProcess) -> Text {
+  var pane = tui.Pane.new(80, 24, 0)
+  _ = pane.push(process.terminal_output().bytes)
+  pane.frame(0).text()
 }
 
-test "the terminal is put back after SIGTERM" {
-  run_as_written()  // If the signal were lost, the program would rightly keep running.
-  Signals.after(1s, :term)
-  _ = main()
-  expect Terminal.mode is :normal and Signals.exit_signal == :term
+// Types the keys, and waits for the screen to show the text.
+fn press(process: HostProcess, keys: Str, expected: Str) {
+  process.type_text(keys)
+  expect becomes_true(2s, () => screen(process).contains(expected))
 }
 
-test "it says so if there's no terminal" {
-  Terminal.attached = false
-  expect main() == 1 and Log.lines.any(line => line.contains("can't use the terminal"))
+fn start(arguments: Str = "town.json") -> HostProcess {
+  process = start_command(arguments, has_terminal: true)
+  expect becomes_true(2s, () => screen(process).contains("Height Survey Loops"))
+  process
+}
+
+fn saved_markers() -> Size {
+  text = read_file("town.json") else return 0
+  (survey_file.decode(text) catch e { panic("{e.reason}") }).markers.size
+}
+
+test "a survey is saved at the end, and opened again" with scenarios {
+  scenarios.run(main, autostart: false, () => {
+    first = start()
+    first.type_text("dmLm\x1brH\rq")
+    expect first.wait_for_exit(2s) == 0 and saved_markers() == 2
+    press(start(), "", "1 unchecked")
+  })
+}
+
+test "changes are saved as they're made, so a kill doesn't lose them" with scenarios {
+  scenarios.run(main, autostart: false, () => {
+    process = start()
+    press(process, "dm", "●")
+    expect becomes_true(1s, () => saved_markers() == 1)
+    process.signal(:kill)
+    press(start(), "", "●")
+  })
+}
+
+test "the last change is saved after Ctrl-C or a signal" with scenarios {
+  scenarios.run(main, autostart: false, () => {
+    first = start()
+    first.type_text("dm\x03")
+    expect first.wait_for_exit(2s) == 130 and saved_markers() == 1
+
+    second = start()
+    press(second, "dLLLm", "B")
+    second.signal(:term)
+    _ = second.wait_for_exit(2s)
+    expect saved_markers() == 2
+  })
+}
+
+test "two copies at once don't overwrite each other's work" with scenarios {
+  scenarios.run(main, autostart: false, () => {
+    copies = [start(), start()]
+    copies[0].type_text("dm")
+    copies[1].type_text("dmLm")
+    expect becomes_true(3s, () => copies.any(process => screen(process).contains("NOT SAVED")))
+    winner = saved_markers() - 1
+    for process in copies { process.type_text("q") }
+
+    loser = copies[1 - winner]
+    expect copies[winner].wait_for_exit(2s) == 0 and loser.wait_for_exit(2s) == 1
+    expect saved_markers() == winner + 1 and loser.terminal_output().contains(`"name":"A"`)
+  })
+}
+
+test "a save that fails is reported, and tried again" with scenarios {
+  scenarios.run(main, autostart: false, () => {
+    process = start()
+    main_host().edit_disk(disk => disk.free_bytes = 0)
+    press(process, "dm", "NOT SAVED")
+    main_host().edit_disk(disk => disk.free_bytes = 1 << 20)
+    press(process, "", "Height Survey Loops")
+    expect saved_markers() == 1
+  })
+}
+
+test "a file that isn't a survey is left alone" with scenarios {
+  scenarios.run(main, autostart: false, () => {
+    write_file("town.json", "shopping list")
+    result = run_command("town.json")
+    expect result.exit_code == 1 and result.stderr.contains("isn't a valid survey")
+    expect read_file("town.json") == "shopping list"
+  })
+}
+
+test "it says so if there's no terminal" with scenarios {
+  scenarios.run(main, autostart: false, () => {
+    result = run_command("town.json")
+    expect result.exit_code == 1 and result.stderr.contains("can't use the terminal")
+    expect read_file("town.json") is none
+  })
 }

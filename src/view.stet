@@ -21,7 +21,7 @@ pub fn show(edit state: App) {
   ui.intercept_keys(event => event is :key(key, mods) and keys.press(edit state, key, mods))
   if ui.is_pressed(:char('q')) { ui.quit() }
 
-  ui.label(" Height Survey Loops", style: Style { reverse: true })
+  title_bar(state)
   ui.row(height: :fill, () => {
     ui.column(width: :fill, () => map_pane(edit state))
     ui.separator()
@@ -30,6 +30,18 @@ pub fn show(edit state: App) {
 
   ui.label(state.notice, style: Style { color: :yellow, bold: true })
   input_line(edit state)
+}
+
+fn title_bar(state: App) {
+  if state.save_problem is some(problem) {
+    return ui.label(" NOT SAVED: {problem}", style: Style {
+      color: :red,
+      reverse: true,
+      bold: true,
+    })
+  }
+
+  ui.label(" Height Survey Loops", style: Style { reverse: true })
 }
 
 fn map_pane(edit state: App) {

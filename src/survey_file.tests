@@ -1,0 +1,20 @@
+const street = `{"square_meters":50,"accuracy":1.50,"roads":[[0,0],[1,0],[2,0]],`
+  + `"markers":[{"name":"A","at":[0,0],"height":10.2500},{"name":"B","at":[2,0]}],`
+  + `"runs":[{"route":[[0,0],[1,0],[2,0]],"rise":-0.0001,"meters":97}]}`
+
+test "a file is written as it was read" { expect encode(decode(street)) == street }
+
+fn reason_after(from: Str, to: Str) -> Text {
+  _ = decode(street.replace(from, to)) catch invalid { return invalid.reason }
+  "accepted"
+}
+
+test "a file that breaks a rule is refused, with the place" {
+  expect reason_after(`"B"`, `"A"`) == "marker 2: Another marker has that name."
+  expect reason_after(`"roads":[[0,0],[1,0],`, `"roads":[[0,0],`)
+    == "run 1: That has to be on a road."
+  expect reason_after(`"route":[[0,0],[1,0],[2,0]]`, `"route":[]`).starts_with("run 1: ")
+  expect reason_after(":97", ":0").contains("runs[0].meters")
+  expect reason_after("10.2500", "1e9").contains("markers[0].height")
+  expect reason_after("rise", "rize").contains("isn't known")
+}
