@@ -130,6 +130,9 @@ pub fn App.remove_run(edit self) {
   @change(draft => draft.remove_run(run))
 }
 
+pub fn App.enter_rise(edit self) { @ask(:rise(@run_to_change() else return)) }
+pub fn App.enter_length(edit self) { @ask(:length(@run_to_change() else return)) }
+
 // Returns the run that a command applies to, or says that there's none.
 fn App.run_to_change(edit self) -> Size? {
   run = @selected_run()
@@ -180,6 +183,26 @@ fn App.accept(edit self, question: Question, typed: Str) -> Bool {
     :height(square) => {
       height = questions.optional_height(typed)
       @change(draft => draft.fix_height(square, height))
+    }
+    :rise(run) => {
+      rise = questions.optional_height(typed)
+      is_accepted = @change(draft => draft.set_rise(run, rise))
+
+      // A field book is typed in order, so the next run is selected if it's still to do.
+      if @survey.runs.get(run + 1) is some(next) and next.rise is none { @move_selection(1) }
+      is_accepted
+    }
+    :length(run) => {
+      meters = if typed.is_blank() { none } else { some(questions.distance(typed)) }
+      @change(draft => draft.set_meters(run, meters))
+    }
+    :scale => {
+      meters = questions.distance(typed)
+      @change(draft => draft.square_meters = meters)
+    }
+    :accuracy => {
+      accuracy = questions.accuracy(typed)
+      @change(draft => draft.accuracy = accuracy)
     }
   }
 }

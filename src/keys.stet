@@ -48,6 +48,10 @@ pub fn press(edit state: App, key: Key, mods: Mods) -> Bool {
     :page_down => state.move_selection(page_rows)
     :page_up => state.move_selection(-page_rows)
     :char('r') => state.start_run()
+    :enter | :char('v') => state.enter_rise()
+    :char('g') => state.enter_length()
+    :char('s') => state.ask(:scale)
+    :char('c') => state.ask(:accuracy)
     :char('u') => state.undo()
     :char('U') => state.redo()
     :char('x') => state.remove_run()

@@ -10,8 +10,8 @@ const detail_rows = 8
 
 const run_columns = [
   ui.TableColumn { title: "Run" },
-  ui.TableColumn { title: "Length", width: :fixed(7), align: :right },
   ui.TableColumn { title: "Check", width: :fixed(9) },
+  ui.TableColumn { title: "Rise, m", width: :fit, align: :right },
 ]
 
 pub fn show(state: App) {
@@ -45,13 +45,15 @@ fn run_cell(state: App, run: Size, column: Size) {
   look = looks.of_grade(state.plan.grade(run))
   match column {
     0 => ui.label(wording.run_title(state.survey.value, run))
-    1 => ui.label(wording.length(state.plan.net.links[run].meters), align: :right)
-    else => ui.label(look.name, style: look.style())
+    1 => ui.label(look.name, style: look.style())
+    else =>
+      ui.label(state.survey.runs[run].rise.map(rise => wording.rise(rise)) else "-", align: :right)
   }
 }
 
 fn run_details(state: App, run: Size) {
-  ui.label(wording.run_title(state.survey.value, run), style: Style { bold: true })
+  length = wording.length(state.plan.net.links[run].meters)
+  ui.label("{wording.run_title(state.survey.value, run)}, {length}", style: Style { bold: true })
   ui.text(grade_meaning(state, run))
 }
 

@@ -1,20 +1,27 @@
 // The values that the user is asked to type, and how they're read.
 import ./grid { Square }
 import ./network { Elevation, Height }
-import ./survey { Survey }
+import ./survey { Accuracy, Distance, Millimeters, Survey }
+import ./wording
 
-pub type Question = name(Square) | height(Square)
+pub type Question = name(Square) | height(Square) | rise(Size) | length(Size) | scale | accuracy
 
 pub data Prompt { question: Question, typed: Text }
 
 pub table BadAnswer | message: Str {
   height            | "Type meters with at most 4 decimals, from -100000 to 100000."
+  distance          | "Type whole meters, from 1 to 40000000."
+  accuracy          | "Type millimeters with at most 2 decimals, from 0.01 to 1000."
 }
 
-pub fn Question.wording(self, current: Survey) -> Text {
+pub fn Question.label(self, current: Survey) -> Text {
   match self {
     :name(square) => "New name for {current.markers[square].name}:"
     :height(square) => "Known height of {current.markers[square].name} in m (blank if unknown):"
+    :rise(run) => "Rise of {wording.run_title(current, run)} in m (blank if unmeasured):"
+    :length(run) => "Length of {wording.run_title(current, run)} in m (blank for the map's):"
+    :scale => "Side of a map square in m:"
+    :accuracy => "Standard error of a 1 km run in mm:"
   }
 }
 
@@ -23,6 +30,10 @@ pub fn Question.current_answer(self, current: Survey) -> Text {
   match self {
     :name(square) => current.markers[square].name
     :height(square) => current.markers[square].height.map(height => height.text()) else ""
+    :rise(run) => current.runs[run].rise.map(rise => rise.text()) else ""
+    :length(run) => current.runs[run].meters.map(meters => "{meters}") else ""
+    :scale => "{current.square_meters}"
+    :accuracy => current.accuracy.text()
   }
 }
 
@@ -31,6 +42,22 @@ pub fn optional_height(typed: Str) -> Height? {
   if typed.is_blank() { return none }
   number = Elevation.read(typed.trim()) else fail BadAnswer.height
   some(Height.of(number) else fail BadAnswer.height)
+}
+
+pub fn distance(typed: Str) -> Distance {
+  number = typed.trim().to_int() else fail BadAnswer.distance
+  Distance.of(number) else fail BadAnswer.distance
+}
+
+pub fn accuracy(typed: Str) -> Accuracy {
+  number = Millimeters.read(typed.trim()) else fail BadAnswer.accuracy
+  Accuracy.of(number) else fail BadAnswer.accuracy
+}
+
+test "a length and an accuracy have to be above zero" {
+  expect distance("850") == 850 and accuracy("0.3") == 0.3
+  expect distance(each("0", "-5", "1.5", "", "40000001")) fails :distance
+  expect accuracy(each("0", "0.001", "", "1000.01")) fails :accuracy
 }
 
 test "a height is read exactly, or refused" {

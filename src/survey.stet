@@ -6,8 +6,10 @@ import ./network { Height, Link, Meters, Network }
 // A length that the user gives, in meters. No run is longer than the way round the Earth.
 pub type Distance = Int where 1 <= it <= 40_000_000
 
+pub type Millimeters = Decimal(2)
+
 // The standard error of a run of 1 km, in millimeters. It grows with the square root of the length.
-pub type Accuracy = Decimal(2) where 0.01 <= it <= 1000
+pub type Accuracy = Millimeters where 0.01 <= it <= 1000
 
 pub const default_square_meters = 100
 pub const default_accuracy: Accuracy = 2
@@ -140,6 +142,20 @@ fn Survey.link(self, run: Run) -> Link {
     from: @marker_number(run.start()),
     to: @marker_number(run.end()),
     meters: @run_meters(run),
+  }
+}
+
+// Returns the network in which only the measured runs are used.
+pub fn Survey.measured_network(self) -> Network {
+  claim result.known == @markers.values().map(marker => marker.height)
+
+  Network {
+    known: @markers.values().map(marker => marker.height),
+    links: @runs.map(run => Link {
+      ..@link(run),
+      rise: run.rise else 0,
+      is_used: run.rise is not none,
+    }),
   }
 }
 

@@ -57,7 +57,7 @@ fn input_line(edit state: App) {
   edit prompt = state.prompt else return ui.label(key_hints(state.tool), style: Style { dim: true })
   var is_entered = false
   ui.row(gap: 1, () => {
-    ui.label(prompt.question.wording(state.survey.value), style: Style { bold: true })
+    ui.label(prompt.question.label(state.survey.value), style: Style { bold: true })
     is_entered = ui.text_input("answer", edit prompt.typed)
   })
 

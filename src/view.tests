@@ -97,3 +97,21 @@ test "undo brings back a marker's runs, and stops the run that's being drawn" {
   expect planner.press("u").contains("2 unchecked")
   expect planner.press("rJu").contains("1 unchecked") and planner.state.tool is :pointer
 }
+
+// The block with a run along each side, and the first of them selected.
+const ring = block + "rL\rJ\rH\rK\r\x1b\x1b[5~"
+
+test "rises are typed one run after another, and a blank clears one" {
+  var planner = Driver()
+  expect planner.press(ring + "\r1.5\r\r-0.25\r").contains("+1.5000")
+  expect planner.state.survey.runs.map(run => run.rise) == [1.5, -0.25, none, none]
+  _ = planner.press("\x1b[5~v\x15\r")
+  expect planner.state.survey.runs.map(run => run.rise) == [none, -0.25, none, none]
+}
+
+test "the map's scale sets a run's length, unless it has its own" {
+  var planner = Driver()
+  expect planner.press(ring + "s\x15400\r").contains("#1 A→B, 2.0 km")
+  expect planner.press("g750\r").contains("#1 A→B, 750 m")
+  expect planner.press("g\x15\r").contains("#1 A→B, 2.0 km")
+}

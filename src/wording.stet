@@ -1,5 +1,6 @@
 // Names and quantities as they're shown.
 import ./grid { Square }
+import ./network { Elevation }
 import ./survey { Survey }
 
 pub fn route_name(current: Survey, route: [Square]) -> Text {
@@ -28,4 +29,8 @@ pub fn any_of(current: Survey, runs: [Size]) -> Text {
 
 pub fn length(meters: Int) -> Text {
   if meters < 1000 { "{meters} m" } else { "{(F64(meters) / 1000.0).to_fixed(1)} km" }
+}
+
+pub fn rise(value: Elevation) -> Text {
+  if value > 0 { "+{value.text()}" } else { value.text() }
 }
