@@ -1,0 +1,130 @@
+// Finds the runs to blame for mismatches that are too large to be chance, by Baarda's data
+// snooping: the group of runs that best explains them is blamed and set aside, and the rest are
+// tested again.
+import ./adjustment { Adjustment }
+import ./checks { Checks, are_in_same_loops }
+import ./network { Network }
+import ./survey { Accuracy }
+
+// Chance exceeds this many standard errors once in a thousand times.
+const limit = 3.29
+
+// A group whose score is this close to the best can't be ruled out. With this margin, a given rival
+// wrongly clears the guilty group less than once in a hundred times.
+const rival_margin = 6.0
+
+// Each finding takes another adjustment, and each is less sure than the one before it.
+pub const max_findings = 10
+
+pub fn standard_error_mm(accuracy: Accuracy, meters: F64) -> F64 {
+  F64(accuracy.units) / 100.0 * (meters / 1000.0).sqrt()
+}
+
+// The largest mismatch that chance explains in a loop of this length.
+pub fn tolerance_mm(accuracy: Accuracy, meters: F64) -> F64 {
+  limit * standard_error_mm(accuracy, meters)
+}
+
+// A group is tested as one loop, made of its own runs and the rest of the network. `mistake_mm` is
+// how much too high the rise of `run`, its longest, would be if that were to blame.
+pub data GroupTest { run: Size, loop_meters: F64, mistake_mm: F64 }
+
+// The square of the mistake in standard errors, which is also how much of the misfit it explains.
+fn GroupTest.score(self, accuracy: Accuracy) -> F64 {
+  (@mistake_mm / standard_error_mm(accuracy, @loop_meters)).powi(2)
+}
+
+// A network with its checks, its adjustment and a test for each group.
+pub type Fit {
+  pub readonly checks: Checks,
+  pub readonly adjusted: Adjustment,
+  tests: Map<Size, GroupTest>,
+}
+
+pub fn Fit.of(take net: Network) -> Fit {
+  checked = Checks.of(net)
+  adjusted = Adjustment.of(checked)
+  links = checked.net.links
+  var tests = Map<Size, GroupTest>()
+  for run, link in links {
+    group = checked.group_of[run] else continue
+    if tests.get(group) is some(other) and links[other.run].meters >= link.meters { continue }
+    redundancy = adjusted.redundancy(checked.net, run)
+    tests[group] = GroupTest {
+      run,
+      loop_meters: F64(link.meters) / redundancy,
+      mistake_mm: -adjusted.corrections_mm[run] / redundancy,
+    }
+  }
+
+  Fit { checks: checked, adjusted, tests }
+}
+
+// Returns none if the run is unchecked.
+pub fn Fit.test_of(self, run: Size) -> GroupTest? { @tests[try @checks.group_of[run]] }
+
+fn Fit.without(self, run: Size) -> Fit {
+  var net = copy @checks.net
+  net.links[run].is_used = false
+  Fit.of(net)
+}
+
+// One mistake, which is in one of these runs. Its sign only means something if there's just one.
+pub data Finding { runs: List<Size>, mistake_mm: F64 }
+
+// `has_more` says that mistakes are left after `max_findings`.
+pub data Verdict { findings: List<Finding> = [], has_more: Bool = false }
+
+pub fn Verdict.blames(self, run: Size) -> Bool { @findings.any(finding => finding.runs.has(run)) }
+
+// Whether none of the runs is unchecked, and they include all that are in the same loops as any
+// one.
+spec fn is_fair(checked: Checks, runs: [Size]) -> Bool {
+  every a in 0..checked.group_of.size {
+    if runs.has(a) {
+      checked.group_of[a] is not none and every b in 0..checked.group_of.size {
+        if are_in_same_loops(checked.loops, a, b) { runs.has(b) }
+      }
+    }
+  }
+}
+
+pub fn Verdict.of(all: Fit, accuracy: Accuracy) -> Verdict {
+  // **Together.** Runs whose errors can't be told apart are blamed together.
+  claim every finding in result.findings { is_fair(all.checks, finding.runs) }
+
+  var findings = List<Finding>(), left = copy all
+  while worst_failure(left, accuracy) is some(worst) {
+    if findings.size == max_findings { return Verdict { findings, has_more: true } }
+    next = left.without(worst.run)
+
+    // Setting a run aside can merge groups, but never splits one.
+    groups =
+      Set.of(suspects(left, next, worst, accuracy).filter_map(run => all.checks.group_of[run]))
+    findings.push(Finding { runs: all.checks.runs_in(groups), mistake_mm: worst.mistake_mm })
+    left = next
+  }
+
+  Verdict { findings }
+}
+
+fn worst_failure(fit: Fit, accuracy: Accuracy) -> GroupTest? {
+  tests = fit.tests.values()
+  worst = try tests.max_by(group => group.score(accuracy))
+  if worst.score(accuracy) > limit * limit { worst } else { none }
+}
+
+// Returns the runs of the worst group and of its rivals. A rival explains the mismatches nearly as
+// well, and it's the same mismatches, since most of its score goes once the worst is set aside.
+fn suspects(before: Fit, after: Fit, worst: GroupTest, accuracy: Accuracy) -> List<Size> {
+  var groups = Set<Size>()
+  for group, tested in before.tests {
+    score = tested.score(accuracy)
+    score_after = after.test_of(tested.run).map(later => later.score(accuracy)) else 0.0
+    if score >= worst.score(accuracy) - rival_margin and score_after < score / 2.0 {
+      groups.add(group)
+    }
+  }
+
+  before.checks.runs_in(groups)
+}

@@ -1,0 +1,84 @@
+import random
+import ./network { Height }
+import ./networks
+
+// Returns the verdict on a level network in which these runs are off by so many meters.
+fn verdict_on(take net: Network, mistakes: [(Size, Height)]) -> Verdict {
+  for (run, rise) in mistakes { net.links[run].rise = rise }
+  Verdict.of(Fit.of(net), 2)
+}
+
+fn blamed(take net: Network, mistakes: [(Size, Height)]) -> List<List<Size>> {
+  verdict_on(net, mistakes).findings.map(finding => finding.runs)
+}
+
+fn repeated(times: Size) -> Network { networks.of(2, [0], List.filled(times, (0, 1))) }
+
+test "a loop's runs are blamed together, once it's over its tolerance" {
+  // The tolerance of 4 km is 3.29 × 2 mm × √4 = 13.16 mm.
+  square = networks.of(5, [0], [(0, 1), (1, 2), (2, 3), (3, 0), (3, 4)])
+  expect blamed(square, [(2, 0.0131), (4, 9)]).is_empty()
+  expect blamed(square, [(2, 0.0132)]) == [[0, 1, 2, 3]]
+}
+
+test "a located mistake comes with its size and sign" {
+  [finding] = verdict_on(repeated(3), [(1, -0.05)]).findings else panic("there's one finding")
+  expect finding.runs == [1] and (finding.mistake_mm + 50.0).abs() < 1e-9
+}
+
+test "measurements that point equally to two runs blame both" {
+  expect blamed(repeated(3), [(0, -0.05), (2, 0.05)])[0] == [0, 2]
+}
+
+test "a long run only tells two short ones apart if the mistake is large" {
+  var net = repeated(3)
+  net.links[2].meters = 100_000
+  expect blamed(net, [(0, 0.02)]) == [[0, 1]]
+  expect blamed(net, [(0, 0.2)]) == [[0]]
+}
+
+test "equal mistakes in separate places are found separately" {
+  net = networks.of(3, [0], [(0, 1), (0, 1), (0, 1), (0, 2), (0, 2), (0, 2)])
+  expect blamed(net, [(1, 0.05), (5, 0.05)]).sorted() == [[1], [5]]
+}
+
+test "the search says so when it stops short" {
+  count = each(max_findings, max_findings + 1)
+  net = networks.of(2, [0, 1], List.filled(count, (0, 1)))
+  verdict = verdict_on(net, List.filled_by(count, run => (run, 1)))
+  expect verdict.findings.size == max_findings and verdict.has_more == (count > max_findings)
+}
+
+test "one large mistake blames just its group, and nothing if it's unchecked" (seed: u64) {
+  var net = networks.arbitrary(seed)
+  for edit link in net.links { link.rise = 0 }
+  net.known = net.known.map(known => known.map(_ => Height.units(0)))
+  checked = Checks.of(net)
+  for run, group in checked.group_of {
+    expected: List<List<Size>> = if group is some(first) {
+      [checked.runs_in(Set.of([first]))]
+    } else {
+      []
+    }
+
+    expect blamed(net, [(run, 10)]) == expected
+  }
+}
+
+test "among honest errors, false alarms are rare and the guilty run is seldom cleared" {
+  var rng = random.new(1), false_alarms = 0, cleared = 0
+  for _ in 0..500 {
+    var net = networks.of(4, [0], [(0, 1), (0, 2), (0, 3), (1, 2), (2, 3), (3, 1)])
+    for edit link in net.links {
+      // Twelve uniform numbers add up to a nearly normal one, here with 2 mm of standard error.
+      link.rise = Height.units((List.filled_by(12, _ => rng.below(2001) - 1000).sum()) / 100)
+    }
+
+    if not blamed(net, []).is_empty() { false_alarms += 1 }
+    net.links[3].rise += 0.012
+    verdict = verdict_on(net, [])
+    if not verdict.findings.is_empty() and not verdict.blames(3) { cleared += 1 }
+  }
+
+  expect false_alarms <= 8 and cleared <= 8
+}
