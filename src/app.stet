@@ -1,7 +1,7 @@
 // The state of the interface, and what the user can do to it.
 part selection
 
-import ./checks { Checks }
+import ./blame { Fit, Results }
 import ./grid { Direction, Square }
 import ./questions { Prompt, Question }
 import ./sketch { Viewport }
@@ -24,7 +24,9 @@ pub data App {
   past: List<Frozen<Survey>> = [],
   future: List<Frozen<Survey>> = [],  // what has been undone
   is_in_stroke: Bool = false,         // whether the tool in hand has changed the roads yet
-  plan: Frozen<Checks>,
+  plan: Frozen<Fit>,
+  results: Frozen<Results>,
+  page: Page = :runs,
   selected: Size = 0,  // a row of the list
   cursor: Square = Square { x: 0, y: 0 },
   tool: Tool = :pointer,
@@ -35,7 +37,11 @@ pub data App {
 }
 
 pub fn App.new(take opened: Survey) -> App {
-  App { plan: Frozen.of(Checks.of(opened.planned_network())), survey: Frozen.of(opened) }
+  App {
+    plan: Frozen.of(Fit.of(opened.planned_network())),
+    results: Frozen.of(Results.of(opened.measured_network(), opened.accuracy)),
+    survey: Frozen.of(opened),
+  }
 }
 
 // Every change to the survey comes through here. If it's refused, this says why and returns false.
@@ -75,7 +81,13 @@ pub fn App.redo(edit self) {
 fn App.refresh(edit self) {
   @revision += 1
   planned = @survey.planned_network()
-  if planned != @plan.net { @plan = Frozen.of(Checks.of(planned)) }
+  if planned != @plan.checks.net { @plan = Frozen.of(Fit.of(planned)) }
+
+  measured = @survey.measured_network()
+  if measured != @results.fit.checks.net or @survey.accuracy != @results.accuracy {
+    @results = Frozen.of(Results.of(measured, @survey.accuracy))
+  }
+
   @selected = min(@selected, max(@row_count() - 1, 0))
 }
 
@@ -111,6 +123,7 @@ fn App.use_tool(edit self) {
 
 pub fn App.start_run(edit self) {
   if not @survey.markers.has(@cursor) { return @say("A run has to start at a marker.") }
+  if @page is not :runs { @open_page(:runs) }
   @tool = :run(Drawing { settled: [@cursor], whole: [@cursor] })
 }
 
@@ -132,13 +145,6 @@ pub fn App.remove_run(edit self) {
 
 pub fn App.enter_rise(edit self) { @ask(:rise(@run_to_change() else return)) }
 pub fn App.enter_length(edit self) { @ask(:length(@run_to_change() else return)) }
-
-// Returns the run that a command applies to, or says that there's none.
-fn App.run_to_change(edit self) -> Size? {
-  run = @selected_run()
-  if run is none { @say("Select a run first.") }
-  run
-}
 
 fn App.say(edit self, message: Str) { @notice = message }
 

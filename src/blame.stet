@@ -128,3 +128,11 @@ fn suspects(before: Fit, after: Fit, worst: GroupTest, accuracy: Accuracy) -> Li
 
   before.checks.runs_in(groups)
 }
+
+// All that the measurements say, for runs of a given accuracy.
+pub data Results { fit: Fit, accuracy: Accuracy, verdict: Verdict }
+
+pub fn Results.of(take net: Network, accuracy: Accuracy) -> Results {
+  fit = Fit.of(net)
+  Results { verdict: Verdict.of(fit, accuracy), fit, accuracy }
+}

@@ -25,3 +25,11 @@ pub fn Driver.press(edit self, keys: Str) -> Text {
 pub fn Driver.color_of(edit self, text: Str) -> Color? {
   @frame().runs().flat_map(line => line).first_where(run => run.text.contains(text))?.style.color
 }
+
+// Types the keys, and returns the words of the first line of the panel that has this text.
+pub fn Driver.row_after(edit self, keys: Str, text: Str) -> List<Text> {
+  screen = @press(keys)
+  panel = screen.lines().map(line => line.split_text("│").last() else "")
+  row = panel.first_where(line => line.contains(text)) else return [screen]
+  row.words().map(word => copy word)
+}

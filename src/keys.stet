@@ -1,6 +1,6 @@
 // What each key does.
 import extra/tui { Key, Mods }
-import ./app { App }
+import ./app { App, Page }
 import ./grid { Direction }
 
 // How many squares the cursor moves with Shift.
@@ -48,7 +48,10 @@ pub fn press(edit state: App, key: Key, mods: Mods) -> Bool {
     :page_down => state.move_selection(page_rows)
     :page_up => state.move_selection(-page_rows)
     :char('r') => state.start_run()
-    :enter | :char('v') => state.enter_rise()
+    :char(digit) if digit.to_digit(10) is some(number) and Page.all.get(number - 1) is some(page) =>
+      state.open_page(page)
+    :enter => state.activate()
+    :char('v') => state.enter_rise()
     :char('g') => state.enter_length()
     :char('s') => state.ask(:scale)
     :char('c') => state.ask(:accuracy)

@@ -53,7 +53,7 @@ test "the last change is saved after Ctrl-C or a signal" with scenarios {
     expect first.wait_for_exit(2s) == 130 and saved_markers() == 1
 
     second = start()
-    press(second, "dLLLm", "B")
+    press(second, "dLLLm", "─●")
     second.signal(:term)
     _ = second.wait_for_exit(2s)
     expect saved_markers() == 2

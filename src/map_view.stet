@@ -38,7 +38,7 @@ pub fn paint(edit frame: Frame, state: App) {
 
 // Where runs share a road, the one that most needs attention is on top.
 fn draw_runs(edit map: Sketch, state: App) {
-  run_looks = looks.of_plan(state.plan.value)
+  run_looks = looks.on_page(state)
   for layer in Look.all {
     for run, look in run_looks {
       if look == layer { map.draw_route(state.survey.runs[run].route, look.pen()) }

@@ -2,33 +2,52 @@
 import extra/term_ui as ui
 import extra/tui { Style }
 import ./app { App }
-import ./looks
+import ./blame
+import ./looks { Look }
+import ./results_panel as results
 import ./survey { Survey }
 import ./wording
 
 const detail_rows = 8
 
-const run_columns = [
+const run_columns: List<ui.TableColumn> = [
   ui.TableColumn { title: "Run" },
   ui.TableColumn { title: "Check", width: :fixed(9) },
   ui.TableColumn { title: "Rise, m", width: :fit, align: :right },
 ]
 
 pub fn show(state: App) {
-  if state.row_count() == 0 { return ui.text(first_steps(state.survey.value)) }
+  match state.page {
+    :runs => page(state, run_columns, run_cell, run_details)
+    :loops => page(state, results.loop_columns, results.loop_cell, results.loop_details)
+    :blame => page(state, results.finding_columns, results.finding_cell, results.finding_details)
+    :heights => page(state, results.height_columns, results.height_cell, results.height_details)
+  }
+}
+
+fn page(state: App, columns: [ui.TableColumn], cell: fn(App, Size, Size), details: fn(App, Size)) {
+  if state.row_count() == 0 { return ui.text(when_empty(state)) }
 
   // The selection belongs to the App, which takes the list's keys first.
   _ = ui.table_list(
-    "runs",
-    run_columns,
+    state.page.name,
+    columns,
     state.row_count(),
     state.selected,
     takes_focus: false,
-    (row, column) => run_cell(state, row, column),
+    (row, column) => cell(state, row, column),
   )
 
   ui.separator()
-  ui.column(height: :fixed(detail_rows), () => run_details(state, state.selected))
+  ui.column(height: :fixed(detail_rows), () => details(state, state.selected))
+}
+
+fn when_empty(state: App) -> Text {
+  match state.page {
+    :runs | :heights => first_steps(state.survey.value)
+    :loops => "No loop is measured yet. On page 1, press Enter to type a run's rise."
+    :blame => results.all_clear(state)
+  }
 }
 
 fn first_steps(current: Survey) -> Str {
@@ -42,7 +61,7 @@ fn first_steps(current: Survey) -> Str {
 }
 
 fn run_cell(state: App, run: Size, column: Size) {
-  look = looks.of_grade(state.plan.grade(run))
+  look = looks.of_grade(state.plan.checks.grade(run))
   match column {
     0 => ui.label(wording.run_title(state.survey.value, run))
     1 => ui.label(look.name, style: look.style())
@@ -52,18 +71,27 @@ fn run_cell(state: App, run: Size, column: Size) {
 }
 
 fn run_details(state: App, run: Size) {
-  length = wording.length(state.plan.net.links[run].meters)
+  length = wording.length(state.plan.checks.net.links[run].meters)
   ui.label("{wording.run_title(state.survey.value, run)}, {length}", style: Style { bold: true })
+  if state.results.verdict.blames(run) {
+    ui.label("Blamed for a mistake.", style: Look.blamed.style())
+  } else if state.survey.runs[run].rise is not none {
+    ui.label("Adjusted by {wording.signed_mm(state.results.fit.adjusted.corrections_mm[run])} mm.")
+  }
+
   ui.text(grade_meaning(state, run))
 }
 
 fn grade_meaning(state: App, run: Size) -> Text {
-  group = state.plan.group_of[run]
+  (some(group), some(tested)) = (state.plan.checks.group_of[run], state.plan.test_of(run))
     else return "Any mistake here would slip through. It's in no loop, and on no path between known heights."
-  others = state.plan.runs_in(Set.of([group])).filter(other => other != run)
+
+  limit = blame.tolerance_mm(state.survey.accuracy, tested.loop_meters)
+  caught = "A mistake over {limit.to_fixed(1)} mm would be caught"
+  others = state.plan.checks.runs_in(Set.of([group])).filter(other => other != run)
   if others.is_empty() {
-    return "A mistake here would be caught, and traced to this run."
+    return "{caught}, and a clear one would be traced to this run."
   }
 
-  "A mistake here would be caught, but can't be told from one in {wording.any_of(state.survey.value, others)}."
+  "{caught}, but not told from one in {wording.any_of(state.survey.value, others)}."
 }

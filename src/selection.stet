@@ -1,28 +1,90 @@
 // The list beside the map, whose selection goes together with the cursor.
 part of app
 
-pub fn App.row_count(self) -> Size { @survey.runs.size }
+// A page that shows results draws the measured network, and the others draw the planned one.
+pub table Page | title: Str | shows_results: Bool {
+  runs         | "Runs"     | false
+  loops        | "Loops"    | true
+  blame        | "Blame"    | true
+  heights      | "Heights"  | true
+}
 
-pub fn App.selected_run(self) -> Size? {
-  if @selected < @row_count() { @selected } else { none }
+pub fn App.row_count(self) -> Size {
+  match @page {
+    :runs => @survey.runs.size
+    :loops => @results.fit.checks.loops.size
+    :blame => @results.verdict.findings.size
+    :heights => @survey.markers.size
+  }
 }
 
 // The runs that the selected row is about.
 pub fn App.highlighted_runs(self) -> List<Size> {
-  if @selected_run() is some(run) { [run] } else { [] }
+  if @row_count() == 0 { return [] }
+  match @page {
+    :runs => [@selected]
+    :loops => @results.fit.checks.loops[@selected].steps.map(step => step.run)
+    :blame => @results.verdict.findings[@selected].runs
+    :heights => []
+  }
+}
+
+// The first run of the selected row stays selected on the page of runs.
+pub fn App.open_page(edit self, page: Page) {
+  run = @highlighted_runs().first()
+  @page = page
+  @selected = if page is :runs { run else 0 } else { 0 }
+  if page is :blame { @move_selection(0) } else { @select_at_cursor() }
 }
 
 // Moves the selection down the list, or up if `rows` is negative, and takes the cursor there.
 pub fn App.move_selection(edit self, rows: Int) {
   if @row_count() == 0 { return }
   @selected = (@selected + rows).clamp(0, @row_count() - 1)
-  @cursor = middle(@survey.runs[@selected].route)
+  @cursor = match @page {
+    :runs | :loops | :blame => middle(@survey.runs[@highlighted_runs()[0]].route)
+    :heights => @survey.markers.keys()[@selected]
+  }
 }
 
 fn middle(route: [Square]) -> Square { route[route.size / 2] }
 
-// Where several runs pass under the cursor, the one that's already selected stays so.
+// Where several rows pass under the cursor, the one that's already selected stays so.
 fn App.select_at_cursor(edit self) {
-  if @selected_run() is some(run) and @survey.runs[run].route.has(@cursor) { return }
-  if @survey.runs.find_where(run => run.route.has(@cursor)) is some(run) { @selected = run }
+  if @highlighted_runs().any(run => @is_under_cursor(run)) { return }
+  found = match @page {
+    :runs => @survey.runs.find_where(run => run.route.has(@cursor))
+    :loops => @results.fit.checks.loops.find_where(
+      around => around.steps.any(step => @is_under_cursor(step.run))
+    )
+    :blame => @results.verdict.findings.find_where(
+      finding => finding.runs.any(run => @is_under_cursor(run))
+    )
+    :heights => @survey.markers.position(@cursor)
+  }
+
+  if found is some(row) { @selected = row }
+}
+
+fn App.is_under_cursor(self, run: Size) -> Bool { @survey.runs[run].route.has(@cursor) }
+
+// Returns the run that a command applies to. From another page, the command only leads to the page
+// of runs, so that it never changes a run that the user hasn't seen selected.
+fn App.run_to_change(edit self) -> Size? {
+  if @page is :runs and @row_count() > 0 { return @selected }
+  @open_page(:runs)
+  @say("Select a run first.")
+  none
+}
+
+// Does the usual thing with the selected row.
+pub fn App.activate(edit self) {
+  match @page {
+    :runs => @enter_rise()
+    :loops | :blame => @open_page(:runs)
+    :heights => {
+      @move_selection(0)
+      @fix_height()
+    }
+  }
 }

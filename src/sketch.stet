@@ -30,6 +30,8 @@ fn Viewport.cell(self, square: Square) -> (Int, Int) { (2 * (square.x - @left), 
 // the order of `Direction`.
 pub table Line | glyphs: Str {
   thin         | "·╵╶└╷│┌├╴┘─┴┐┤┬┼"
+  dotted       | "·╵╶└╷┆┌├╴┘┄┴┐┤┬┼"
+  crossed      | "××××××××××××××××"
   dashed       | "·╹╺┗╻┇┏┣╸┛╍┻┓┫┳╋"
   thick        | "·╹╺┗╻┃┏┣╸┛━┻┓┫┳╋"
   double       | "·║═╚║║╔╠═╝═╩╗╣╦╬"

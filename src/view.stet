@@ -1,7 +1,7 @@
 // Lays out the screen.
 import extra/term_ui as ui
 import extra/tui { Style }
-import ./app { App, Tool }
+import ./app { App, Page, Tool }
 import ./keys
 import ./looks
 import ./map_view
@@ -23,11 +23,12 @@ pub fn show(edit state: App) {
 
   title_bar(state)
   ui.row(height: :fill, () => {
-    ui.column(width: :fill, () => map_pane(edit state))
+    map_pane(edit state)
     ui.separator()
     ui.column(width: :fixed(panel_columns), () => panel.show(state))
   })
 
+  ui.styled_text(looks.legend(state), wraps: false)
   ui.label(state.notice, style: Style { color: :yellow, bold: true })
   input_line(edit state)
 }
@@ -41,7 +42,25 @@ fn title_bar(state: App) {
     })
   }
 
-  ui.label(" Height Survey Loops", style: Style { reverse: true })
+  ui.row(style: Style { reverse: true }, () => {
+    ui.label(" Height Survey Loops")
+    ui.spacer()
+    for page in Page.all {
+      alert = if page is :blame and not state.results.verdict.findings.is_empty() {
+        "!"
+      } else {
+        ""
+      }
+
+      style = Style {
+        bold: page == state.page,
+        underline: page == state.page,
+        color: if alert == "" { :usual } else { :magenta },
+      }
+
+      ui.label(" {Int(page) + 1} {page.title}{alert} ", style: style)
+    }
+  })
 }
 
 fn map_pane(edit state: App) {
@@ -49,8 +68,6 @@ fn map_pane(edit state: App) {
     state.viewport.follow(state.cursor, columns, rows)
     ui.canvas((edit frame) => map_view.paint(edit frame, state))
   })
-
-  ui.styled_text(looks.legend(looks.in_plan, looks.of_plan(state.plan.value)), wraps: false)
 }
 
 fn input_line(edit state: App) {

@@ -50,7 +50,7 @@ test "runs are colored by how well they're checked, as they're drawn" {
 
   screen = planner.press("rK\r\x1b")
   expect screen.contains("4 caught") and planner.color_of("━") == :yellow
-  expect screen.contains("#1 A→B, #2")
+  expect screen.contains("A mistake over 9.3 mm")
 
   screen = planner.press("rL\r\x1b")
   expect screen.contains("3 caught") and screen.contains("2 located")
@@ -60,7 +60,7 @@ test "runs are colored by how well they're checked, as they're drawn" {
 test "a run takes the shortest road, unless it's pinned to another" {
   var planner = Driver()
   _ = planner.press(block + "rL\rJh\rHlK\r")
-  expect planner.state.plan.net.links.map(link => link.meters) == [500, 1500]
+  expect planner.state.plan.checks.net.links.map(link => link.meters) == [500, 1500]
 }
 
 test "a run is refused without a marker or a road" {
@@ -114,4 +114,43 @@ test "the map's scale sets a run's length, unless it has its own" {
   expect planner.press(ring + "s\x15400\r").contains("#1 A→B, 2.0 km")
   expect planner.press("g750\r").contains("#1 A→B, 750 m")
   expect planner.press("g\x15\r").contains("#1 A→B, 2.0 km")
+}
+
+// The ring, with A fixed at 100 m, and a mismatch of 8 mm.
+const measured_ring = ring + "hhhf100\r" + "\r1\r" + "\r2\r" + "\r-1\r" + "\r-1.992\r"
+
+test "a loop shows its mismatch and its limit, and the heights are adjusted" {
+  var planner = Driver()
+  expect planner.press(measured_ring).contains("Adjusted by -2.0 mm")
+  expect planner.row_after("2", "A→") == ["A→B→C→D→A", "+8.0", "9.3"]
+  expect planner.press("3").contains("No run stands out")
+  expect planner.row_after("4", "100.0") == ["A", "100.0000", "fixed"]
+  expect planner.row_after("", "102.9") == ["C", "102.9960", "1.4"]
+}
+
+test "a finer accuracy blames the whole ring, and a repeated run narrows that down" {
+  var planner = Driver()
+  var screen = planner.press(measured_ring + "c\x150.5\r3")
+  expect screen.contains("× 4 blamed")
+    and screen.contains("Blame!")
+    and screen.contains("8.0 mm is in one")
+  expect planner.color_of("××") == :magenta
+
+  screen = planner.press("4\x1b[5~rL\r\x1b\r0.992\r3")
+  expect screen.contains("× 1 blamed") and screen.contains("The rise of #1 A→B is about 8.0 mm")
+}
+
+test "a run that only an unmeasured one would check is still unchecked in the results" {
+  var planner = Driver()
+  expect planner.press(measured_ring + "\r\x15\r").contains("4 caught")
+  expect planner.press("2").contains("No loop is measured yet")
+  screen = planner.press("4\t")
+  expect screen.contains("3 unchecked") and screen.contains("1 unmeasured")
+  expect screen.contains("It rests on #1 A→B")
+}
+
+test "a command for a run changes nothing from another page" {
+  var planner = Driver()
+  expect planner.press(measured_ring + "2x").contains("Select a run first")
+  expect planner.state.survey.runs.size == 4 and planner.state.page is :runs
 }

@@ -3,6 +3,8 @@ import ./grid { Square }
 import ./network { Elevation }
 import ./survey { Survey }
 
+pub fn marker_name(current: Survey, marker: Size) -> Text { current.markers.value_at(marker).name }
+
 pub fn route_name(current: Survey, route: [Square]) -> Text {
   "{current.markers[route[0]].name}→{current.markers[route[route.size - 1]].name}"
 }
@@ -33,4 +35,9 @@ pub fn length(meters: Int) -> Text {
 
 pub fn rise(value: Elevation) -> Text {
   if value > 0 { "+{value.text()}" } else { value.text() }
+}
+
+pub fn signed_mm(mm: F64) -> Text {
+  digits = mm.abs().to_fixed(1)
+  if digits == "0.0" { digits } else if mm > 0.0 { "+{digits}" } else { "-{digits}" }
 }

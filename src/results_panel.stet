@@ -1,0 +1,175 @@
+// The pages that show what the measurements say: loops, blame and heights.
+import extra/term_ui as ui
+import extra/tui { Style }
+import ./adjustment
+import ./app { App }
+import ./blame { Finding }
+import ./looks { Look }
+import ./loops { Loop }
+import ./network { Network }
+import ./survey { Survey }
+import ./wording
+
+pub const loop_columns: List<ui.TableColumn> = [
+  ui.TableColumn { title: "Loop" },
+  ui.TableColumn { title: "Off, mm", width: :fit, align: :right },
+  ui.TableColumn { title: "Limit", width: :fit, align: :right },
+]
+
+// Names the markers in order.
+fn loop_name(current: Survey, net: Network, around: Loop) -> Text {
+  var name = wording.marker_name(current, net.start_marker(around.steps[0]))
+  for step in around.steps {
+    name.add("→{wording.marker_name(current, net.end_marker(step))}")
+  }
+
+  name
+}
+
+data Closure { mismatch_mm: F64, tolerance_mm: F64 }
+
+fn Closure.of(state: App, around: Loop) -> Closure {
+  net = state.results.fit.checks.net
+  Closure {
+    mismatch_mm: adjustment.to_mm(adjustment.mismatch(net, around)),
+    tolerance_mm: blame.tolerance_mm(state.survey.accuracy, F64(around.meters(net))),
+  }
+}
+
+fn Closure.is_over(self) -> Bool { @mismatch_mm.abs() > @tolerance_mm }
+
+pub fn loop_cell(state: App, row: Size, column: Size) {
+  checked = state.results.fit.checks
+  around = checked.loops[row]
+  if column == 0 {
+    return ui.label(loop_name(state.survey.value, checked.net, around))
+  }
+
+  closure = Closure.of(state, around)
+  if column == 2 {
+    return ui.label(closure.tolerance_mm.to_fixed(1), align: :right)
+  }
+
+  (flag, style) = if closure.is_over() { ("! ", Look.blamed.style()) } else { ("", Style {}) }
+  ui.label("{flag}{wording.signed_mm(closure.mismatch_mm)}", style: style, align: :right)
+}
+
+pub fn loop_details(state: App, row: Size) {
+  net = state.results.fit.checks.net
+  around = state.results.fit.checks.loops[row]
+  closure = Closure.of(state, around)
+  is_ring = net.start_marker(around.steps[0]) == net.end_marker(around.steps[around.steps.size - 1])
+  kind = if is_ring { "Loop" } else { "Path between known heights" }
+  judgment = if closure.is_over() { "more than chance explains" } else { "which chance explains" }
+  ui.label("{kind}, {wording.length(around.meters(net))}", style: Style { bold: true })
+  ui.text("It's off by {wording.signed_mm(closure.mismatch_mm)} mm, {judgment}.")
+  ui.text(loop_name(state.survey.value, net, around))
+  ui.text("Runs " + around.steps.map(step => "#{step.run + 1}").join(" "))
+}
+
+pub const finding_columns: List<ui.TableColumn> = [
+  ui.TableColumn { title: "Mistake in" },
+  ui.TableColumn { title: "Size, mm", width: :fit, align: :right },
+]
+
+pub fn finding_cell(state: App, row: Size, column: Size) {
+  finding = state.results.verdict.findings[row]
+  if column == 0 {
+    ui.label(wording.any_of(state.survey.value, finding.runs), style: Look.blamed.style())
+  } else {
+    ui.label(finding.mistake_mm.abs().to_fixed(1), align: :right)
+  }
+}
+
+pub fn finding_details(state: App, row: Size) {
+  verdict = state.results.verdict
+  if verdict.has_more {
+    ui.text(
+      "There are more than these {verdict.findings.size} mistakes.",
+      style: Look.blamed.style(),
+    )
+  }
+
+  ui.text(explanation(state.survey.value, verdict.findings[row]))
+  if row > 0 {
+    ui.text("This assumes that those above are right.", style: Style { dim: true })
+  }
+}
+
+fn explanation(current: Survey, finding: Finding) -> Text {
+  size = "{finding.mistake_mm.abs().to_fixed(1)} mm"
+  runs = wording.any_of(current, finding.runs)
+  if finding.runs.size > 1 {
+    return "A mistake of about {size} is in one of {finding.runs.size} runs that can't be told apart: {runs}."
+  }
+
+  direction = if finding.mistake_mm > 0.0 { "high" } else { "low" }
+  "The rise of {runs} is about {size} too {direction}. Measure it again, or clear it."
+}
+
+// What the page of blame says when nothing is blamed.
+pub fn all_clear(state: App) -> Text {
+  checked = state.results.fit.checks
+  if checked.loops.is_empty() { return "No loop is measured yet, so no mistake could show." }
+
+  var sentences: List<Text> = ["No run stands out as a mistake."]
+  if checked.loops.any(around => Closure.of(state, around).is_over()) {
+    sentences.push("But a loop is over its limit, so the errors may be spread over several runs.")
+  }
+
+  unchecked = looks.of_results(state.results.value).count(look => look is :unchecked)
+  if unchecked > 0 {
+    sentences.push(
+      "One could still hide in {unchecked.with_noun("unchecked run", "unchecked runs")}."
+    )
+  }
+
+  sentences.join(" ")
+}
+
+pub const height_columns: List<ui.TableColumn> = [
+  ui.TableColumn { title: "Marker" },
+  ui.TableColumn { title: "Height, m", width: :fit, align: :right },
+  ui.TableColumn { title: "± mm", width: :fit, align: :right },
+]
+
+pub fn height_cell(state: App, marker: Size, column: Size) {
+  fit = state.results.fit
+  height = fit.adjusted.heights[marker]
+  match column {
+    0 => ui.label(wording.marker_name(state.survey.value, marker))
+    1 => ui.label(height.map(known => known.text()) else "-", align: :right)
+    _ if fit.checks.net.known[marker] is not none => ui.label("fixed", align: :right)
+    _ if height is none => ui.label("")
+    else => {
+      variance = fit.adjusted.variances.from_ground[fit.checks.net.node(marker)]
+      ui.label(blame.standard_error_mm(state.survey.accuracy, variance).to_fixed(1), align: :right)
+    }
+  }
+}
+
+pub fn height_details(state: App, marker: Size) {
+  fit = state.results.fit
+  ui.label(wording.marker_name(state.survey.value, marker), style: Style { bold: true })
+  if fit.checks.net.known[marker] is not none {
+    return ui.text("This height is fixed, and adjustment never changes it.")
+  }
+
+  if fit.adjusted.heights[marker] is none {
+    return ui.text("No measured runs lead here from a known height.")
+  }
+
+  ui.text("Adjusted, with one standard error.")
+  steps = fit.checks.forest.steps_to(fit.checks.net, fit.checks.net.node(marker))
+  if steps.first_where(step => fit.checks.grade(step.run) is :unchecked) is some(step) {
+    title = wording.run_title(state.survey.value, step.run)
+    ui.text("It rests on {title}, which is unchecked.", style: Look.unchecked.style())
+  }
+
+  if not state.results.verdict.findings.is_empty() {
+    ui.text(
+      "Blamed runs count in the adjustment until they're corrected or cleared.",
+      style: Look.blamed.style(),
+    )
+  }
+}
