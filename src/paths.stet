@@ -84,3 +84,17 @@ pub fn Forest.steps_to(self, net: Network, node: Size) -> List<Step> {
 
   steps
 }
+
+// Returns the runs on the way through the forest between two nodes that have the same root.
+pub fn Forest.runs_between(self, net: Network, from: Size, to: Size) -> List<Size> {
+  var runs = List<Size>(), a = from, b = to
+  while a != b {
+    // The further node can't be an ancestor of the other, so it's the one to climb from.
+    if @arrivals[a].meters < @arrivals[b].meters { swap(edit a, edit b) }
+    step = @arrivals[a].step else panic("the nodes have the same root")
+    runs.push(step.run)
+    a = net.start_node(step)
+  }
+
+  runs
+}

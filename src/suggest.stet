@@ -1,0 +1,111 @@
+// Suggests short runs to add to a plan.
+//
+// A new run closes one new loop, whichever way back is taken. That loop checks the unchecked runs
+// on it, and splits each group into the runs that are on it and those that aren't. So a candidate
+// is judged by one walk through the forest, with no new analysis.
+import ./checks { Checks }
+import ./grid { Square }
+import ./network { ground }
+import ./survey { Survey }
+
+// How many of a marker's neighbors along the roads are tried.
+const neighbors_tried = 6
+
+const max_suggestions = 20
+
+// What a new run would do for the markers and runs that are already there.
+pub data Gain {
+  tied: Size = 0,      // markers that it connects to a known height
+  caught: Size = 0,    // runs that are no longer unchecked
+  located: Size = 0,   // runs that become located
+  narrowed: Size = 0,  // runs whose group gets smaller, including those
+  bits: F64 = 0.0,     // how much less doubt there is about the guilty run, over all of them
+}
+
+pub data Suggestion { route: List<Square>, meters: Int, gain: Gain }
+
+// A height that's missing matters most, and then one that's unchecked. Among runs that help in the
+// same way, the best does the most for its length.
+fn Suggestion.rank(self) -> (Int, F64) {
+  (need, amount) = if @gain.tied > 0 {
+    (0, F64(@gain.tied))
+  } else if @gain.caught > 0 {
+    (1, F64(@gain.caught))
+  } else {
+    (2, @gain.bits)
+  }
+
+  (need, -amount / F64(@meters))
+}
+
+// Returns the best runs to add next. Each is judged as if it were the only addition.
+pub fn best(current: Survey, plan: Checks) -> List<Suggestion> {
+  var part_sizes = Map<Size, Int>()
+  for root in plan.forest.roots { part_sizes.increment(root) }
+
+  var found = List<Suggestion>()
+  for (from, to), route in candidates(current) {
+    gain = gain_of(plan, part_sizes, plan.net.node(from), plan.net.node(to))
+    if gain.tied + gain.caught + gain.narrowed == 0 { continue }
+    found.push(Suggestion { route, meters: current.route_meters(route), gain })
+  }
+
+  found.sort_by(suggestion => suggestion.rank())
+  found.truncate(max_suggestions)
+  found
+}
+
+// Returns the shortest known route for each pair of markers that are neighbors or share a run.
+fn candidates(current: Survey) -> Map<(Size, Size), List<Square>> {
+  var routes = current.runs.map(run => run.route)
+  for square, _ in current.markers {
+    routes.append(
+      grid.routes_to_nearest(
+        current.roads,
+        square,
+        neighbors_tried,
+        other => other != square and current.markers.has(other),
+      )
+    )
+  }
+
+  routes.sort_by(route => route.size)
+  var by_pair = Map<(Size, Size), List<Square>>()
+  for route in take routes {
+    (a, b) = (current.marker_number(route[0]), current.marker_number(route[route.size - 1]))
+    _ = by_pair.get_or_insert((min(a, b), max(a, b)), route)
+  }
+
+  by_pair
+}
+
+fn gain_of(plan: Checks, part_sizes: Map<Size, Int>, from: Size, to: Size) -> Gain {
+  (from_root, to_root) = (plan.forest.roots[from], plan.forest.roots[to])
+  if from_root != to_root {
+    if from_root == ground { return Gain { tied: part_sizes[to_root] } }
+    if to_root == ground { return Gain { tied: part_sizes[from_root] } }
+    return Gain {}
+  }
+
+  var gain = Gain {}, on_loop_by_group = Map<Size, Int>()
+  for run in plan.forest.runs_between(plan.net, from, to) {
+    if plan.group_of[run] is some(group) {
+      on_loop_by_group.increment(group)
+    } else {
+      gain.caught += 1
+    }
+  }
+
+  for group, on_loop in on_loop_by_group {
+    size = plan.group_size(group)
+    if on_loop == size { continue }
+    gain.narrowed += size
+    gain.located += [on_loop, size - on_loop].count(side => side == 1)
+    gain.bits += doubt(size) - doubt(on_loop) - doubt(size - on_loop)
+  }
+
+  gain
+}
+
+// The bits that it takes to name the guilty run, for a mistake in each of a group's runs.
+fn doubt(group_size: Int) -> F64 { F64(group_size) * F64(group_size).log2() }
