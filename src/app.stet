@@ -5,7 +5,9 @@ import ./blame { Fit, Results }
 import ./grid { Direction, Square }
 import ./questions { Prompt, Question }
 import ./sketch { Viewport }
+import ./suggest { Suggestion }
 import ./survey { Refusal, Survey }
+import ./wording
 
 // What moving the cursor does.
 pub type Tool = pointer | road | eraser | run(Drawing)
@@ -26,6 +28,7 @@ pub data App {
   is_in_stroke: Bool = false,         // whether the tool in hand has changed the roads yet
   plan: Frozen<Fit>,
   results: Frozen<Results>,
+  suggestions: Frozen<List<Suggestion>> = Frozen.of([]),
   page: Page = :runs,
   selected: Size = 0,  // a row of the list
   cursor: Square = Square { x: 0, y: 0 },
@@ -88,6 +91,7 @@ fn App.refresh(edit self) {
     @results = Frozen.of(Results.of(measured, @survey.accuracy))
   }
 
+  @refresh_suggestions()
   @selected = min(@selected, max(@row_count() - 1, 0))
 }
 

@@ -19,6 +19,10 @@ pub fn paint(edit frame: Frame, state: App) {
   }
 
   draw_runs(edit map, state)
+  if state.selected_suggestion() is some(suggestion) {
+    map.draw_route(suggestion.route, new_run_pen)
+  }
+
   if state.tool is :run(drawing) {
     map.draw_route(drawing.whole else drawing.settled, new_run_pen)
   }

@@ -5,6 +5,7 @@ import ./app { App }
 import ./blame
 import ./looks { Look }
 import ./results_panel as results
+import ./suggest { Suggestion }
 import ./survey { Survey }
 import ./wording
 
@@ -19,6 +20,7 @@ const run_columns: List<ui.TableColumn> = [
 pub fn show(state: App) {
   match state.page {
     :runs => page(state, run_columns, run_cell, run_details)
+    :suggest => page(state, suggestion_columns, suggestion_cell, suggestion_details)
     :loops => page(state, results.loop_columns, results.loop_cell, results.loop_details)
     :blame => page(state, results.finding_columns, results.finding_cell, results.finding_details)
     :heights => page(state, results.height_columns, results.height_cell, results.height_details)
@@ -45,6 +47,8 @@ fn page(state: App, columns: [ui.TableColumn], cell: fn(App, Size, Size), detail
 fn when_empty(state: App) -> Text {
   match state.page {
     :runs | :heights => first_steps(state.survey.value)
+    :suggest if state.survey.runs.is_empty() => "There's nothing to suggest until roads lead from a fixed marker to others, or a run is drawn."
+    :suggest => "No short run along these roads would improve the plan."
     :loops => "No loop is measured yet. On page 1, press Enter to type a run's rise."
     :blame => results.all_clear(state)
   }
@@ -94,4 +98,38 @@ fn grade_meaning(state: App, run: Size) -> Text {
   }
 
   "{caught}, but not told from one in {wording.any_of(state.survey.value, others)}."
+}
+
+const suggestion_columns: List<ui.TableColumn> = [
+  ui.TableColumn { title: "Add" },
+  ui.TableColumn { title: "Length", width: :fit, align: :right },
+  ui.TableColumn { title: "Gain", width: :fit },
+]
+
+fn suggestion_cell(state: App, row: Size, column: Size) {
+  Suggestion { route, meters, gain } = state.suggestions[row]
+  match column {
+    0 => ui.label(wording.route_name(state.survey.value, route))
+    1 => ui.label(wording.length(meters), align: :right)
+    _ if gain.tied > 0 => ui.label("ties {gain.tied}")
+    _ if gain.caught > 0 => ui.label("checks {gain.caught}", style: Look.caught.style())
+    _ if gain.located > 0 => ui.label("locates {gain.located}", style: Look.located.style())
+    else => ui.label("narrows {gain.narrowed}")
+  }
+}
+
+fn suggestion_details(state: App, row: Size) {
+  Suggestion { route, meters, gain } = state.suggestions[row]
+  name = wording.route_name(state.survey.value, route)
+  ui.label("Enter adds {name}, {wording.length(meters)}", style: Style { bold: true })
+  if gain.tied > 0 {
+    ui.text("It ties {gain.tied.with_noun("marker", "markers")} to a known height.")
+  }
+
+  if gain.caught > 0 {
+    ui.text("It checks {gain.caught.with_noun("unchecked run", "unchecked runs")}.")
+  }
+
+  if gain.narrowed > 0 { ui.text("It narrows the blame among {gain.narrowed} runs.") }
+  if gain.located > 0 { ui.text("It locates mistakes in {gain.located} of them.") }
 }

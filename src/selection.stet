@@ -4,6 +4,7 @@ part of app
 // A page that shows results draws the measured network, and the others draw the planned one.
 pub table Page | title: Str | shows_results: Bool {
   runs         | "Runs"     | false
+  suggest      | "Suggest"  | false
   loops        | "Loops"    | true
   blame        | "Blame"    | true
   heights      | "Heights"  | true
@@ -12,6 +13,7 @@ pub table Page | title: Str | shows_results: Bool {
 pub fn App.row_count(self) -> Size {
   match @page {
     :runs => @survey.runs.size
+    :suggest => @suggestions.size
     :loops => @results.fit.checks.loops.size
     :blame => @results.verdict.findings.size
     :heights => @survey.markers.size
@@ -25,16 +27,35 @@ pub fn App.highlighted_runs(self) -> List<Size> {
     :runs => [@selected]
     :loops => @results.fit.checks.loops[@selected].steps.map(step => step.run)
     :blame => @results.verdict.findings[@selected].runs
-    :heights => []
+    :suggest | :heights => []
   }
+}
+
+pub fn App.selected_suggestion(self) -> read Suggestion? {
+  if @page is :suggest { @suggestions.get(@selected) } else { none }
+}
+
+// Suggestions are slow to find in a large survey, so that's only done while they're shown.
+fn App.refresh_suggestions(edit self) {
+  @suggestions =
+    Frozen.of(if @page is :suggest { suggest.best(@survey.value, @plan.checks) } else { [] })
+}
+
+fn App.accept_suggestion(edit self) {
+  route = copy (@selected_suggestion() else return).route
+  if not @change(draft => draft.add_run(route)) { return }
+  @say("Added {wording.run_title(@survey.value, @survey.runs.size - 1)}.")
+  @selected = 0
+  @move_selection(0)
 }
 
 // The first run of the selected row stays selected on the page of runs.
 pub fn App.open_page(edit self, page: Page) {
   run = @highlighted_runs().first()
   @page = page
+  @refresh_suggestions()
   @selected = if page is :runs { run else 0 } else { 0 }
-  if page is :blame { @move_selection(0) } else { @select_at_cursor() }
+  if page is :suggest | :blame { @move_selection(0) } else { @select_at_cursor() }
 }
 
 // Moves the selection down the list, or up if `rows` is negative, and takes the cursor there.
@@ -43,7 +64,8 @@ pub fn App.move_selection(edit self, rows: Int) {
   @selected = (@selected + rows).clamp(0, @row_count() - 1)
   @cursor = match @page {
     :runs | :loops | :blame => middle(@survey.runs[@highlighted_runs()[0]].route)
-    :heights => @survey.markers.keys()[@selected]
+    :suggest => middle(@suggestions[@selected].route)
+    :heights => @survey.markers.key_at(@selected)
   }
 }
 
@@ -54,6 +76,7 @@ fn App.select_at_cursor(edit self) {
   if @highlighted_runs().any(run => @is_under_cursor(run)) { return }
   found = match @page {
     :runs => @survey.runs.find_where(run => run.route.has(@cursor))
+    :suggest => none
     :loops => @results.fit.checks.loops.find_where(
       around => around.steps.any(step => @is_under_cursor(step.run))
     )
@@ -81,6 +104,7 @@ fn App.run_to_change(edit self) -> Size? {
 pub fn App.activate(edit self) {
   match @page {
     :runs => @enter_rise()
+    :suggest => @accept_suggestion()
     :loops | :blame => @open_page(:runs)
     :heights => {
       @move_selection(0)

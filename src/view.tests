@@ -122,35 +122,48 @@ const measured_ring = ring + "hhhf100\r" + "\r1\r" + "\r2\r" + "\r-1\r" + "\r-1.
 test "a loop shows its mismatch and its limit, and the heights are adjusted" {
   var planner = Driver()
   expect planner.press(measured_ring).contains("Adjusted by -2.0 mm")
-  expect planner.row_after("2", "A→") == ["A→B→C→D→A", "+8.0", "9.3"]
-  expect planner.press("3").contains("No run stands out")
-  expect planner.row_after("4", "100.0") == ["A", "100.0000", "fixed"]
+  expect planner.row_after("3", "A→") == ["A→B→C→D→A", "+8.0", "9.3"]
+  expect planner.press("4").contains("No run stands out")
+  expect planner.row_after("5", "100.0") == ["A", "100.0000", "fixed"]
   expect planner.row_after("", "102.9") == ["C", "102.9960", "1.4"]
 }
 
 test "a finer accuracy blames the whole ring, and a repeated run narrows that down" {
   var planner = Driver()
-  var screen = planner.press(measured_ring + "c\x150.5\r3")
+  var screen = planner.press(measured_ring + "c\x150.5\r4")
   expect screen.contains("× 4 blamed")
     and screen.contains("Blame!")
     and screen.contains("8.0 mm is in one")
   expect planner.color_of("××") == :magenta
 
-  screen = planner.press("4\x1b[5~rL\r\x1b\r0.992\r3")
+  screen = planner.press("5\x1b[5~rL\r\x1b\r0.992\r4")
   expect screen.contains("× 1 blamed") and screen.contains("The rise of #1 A→B is about 8.0 mm")
 }
 
 test "a run that only an unmeasured one would check is still unchecked in the results" {
   var planner = Driver()
   expect planner.press(measured_ring + "\r\x15\r").contains("4 caught")
-  expect planner.press("2").contains("No loop is measured yet")
-  screen = planner.press("4\t")
+  expect planner.press("3").contains("No loop is measured yet")
+  screen = planner.press("5\t")
   expect screen.contains("3 unchecked") and screen.contains("1 unmeasured")
   expect screen.contains("It rests on #1 A→B")
 }
 
 test "a command for a run changes nothing from another page" {
   var planner = Driver()
-  expect planner.press(measured_ring + "2x").contains("Select a run first")
+  expect planner.press(measured_ring + "3x").contains("Select a run first")
   expect planner.state.survey.runs.size == 4 and planner.state.page is :runs
+}
+
+test "a suggestion is drawn on the map, and Enter adds it" {
+  var planner = Driver()
+  expect planner.row_after(block + "rL\rJ\rH\r\x1b2", "checks")
+    == ["A→D", "500", "m", "checks", "3"]
+  expect planner.color_of("┃") == :cyan
+  screen = planner.press("\r")
+  expect screen.contains("Added #4 A→D")
+    and screen.contains("4 caught")
+    and screen.contains("locates 1")
+  expect planner.press("u").contains("checks 3")
+  expect planner.press("\r".repeat(12)).contains("No short run")
 }
