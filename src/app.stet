@@ -7,6 +7,7 @@ import ./questions { Prompt, Question }
 import ./sketch { Viewport }
 import ./suggest { Suggestion }
 import ./survey { Refusal, Survey }
+import ./trial { Trial }
 import ./wording
 
 // What moving the cursor does.
@@ -36,6 +37,7 @@ pub data App {
   viewport: Viewport = Viewport {},
   prompt: Prompt? = none,
   notice: Text = "",           // shown until the next key
+  trial: Trial? = none,        // shown until the next key
   save_problem: Text? = none,  // why the last save failed
 }
 
@@ -150,6 +152,8 @@ pub fn App.remove_run(edit self) {
 pub fn App.enter_rise(edit self) { @ask(:rise(@run_to_change() else return)) }
 pub fn App.enter_length(edit self) { @ask(:length(@run_to_change() else return)) }
 
+pub fn App.try_mistake(edit self) { @ask(:mistake(@run_to_change() else return)) }
+
 fn App.say(edit self, message: Str) { @notice = message }
 
 // Places a marker at the cursor, or asks for a new name for the one that's there.
@@ -179,8 +183,8 @@ pub fn App.ask(edit self, question: Question) {
 // Acts on what was typed. The prompt stays open if that isn't accepted.
 pub fn App.answer(edit self) {
   Prompt { question, typed } = copy @prompt else return
-  is_accepted = @accept(question, typed) catch mistake {
-    @notice = mistake.message
+  is_accepted = @accept(question, typed) catch problem {
+    @notice = problem.message
     return
   }
 
@@ -205,6 +209,10 @@ fn App.accept(edit self, question: Question, typed: Str) -> Bool {
     :length(run) => {
       meters = if typed.is_blank() { none } else { some(questions.distance(typed)) }
       @change(draft => draft.set_meters(run, meters))
+    }
+    :mistake(run) => {
+      @trial = Trial.of(@survey.value, run, questions.mistake(typed))
+      true
     }
     :scale => {
       meters = questions.distance(typed)

@@ -18,7 +18,7 @@ pub fn Driver.frame(edit self) -> Frame {
 // Types the keys, and returns the text on the screen afterward.
 pub fn Driver.press(edit self, keys: Str) -> Text {
   @session.send_keys(keys, uses_alt: false)
-  @frame().text()
+  @frame().text().replace("\u{a0}", " ")
 }
 
 // Returns the color in which this text first appears on the screen.

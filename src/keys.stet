@@ -20,6 +20,7 @@ table direction_of(key: Key) -> Direction? {
 // Returns false if the key has no meaning here, or is for the open prompt.
 pub fn press(edit state: App, key: Key, mods: Mods) -> Bool {
   state.notice = ""
+  state.trial = none
   if state.prompt is not none {
     if key is :escape { state.prompt = none }
     return key is :escape
@@ -52,6 +53,7 @@ pub fn press(edit state: App, key: Key, mods: Mods) -> Bool {
       state.open_page(page)
     :enter => state.activate()
     :char('v') => state.enter_rise()
+    :char('t') => state.try_mistake()
     :char('g') => state.enter_length()
     :char('s') => state.ask(:scale)
     :char('c') => state.ask(:accuracy)

@@ -42,7 +42,11 @@ pub fn paint(edit frame: Frame, state: App) {
 
 // Where runs share a road, the one that most needs attention is on top.
 fn draw_runs(edit map: Sketch, state: App) {
-  run_looks = looks.on_page(state)
+  var run_looks = looks.on_page(state)
+  if state.trial is some(tried) {
+    for run in tried.blamed { run_looks[run] = :blamed }
+  }
+
   for layer in Look.all {
     for run, look in run_looks {
       if look == layer { map.draw_route(state.survey.runs[run].route, look.pen()) }

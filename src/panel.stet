@@ -7,6 +7,7 @@ import ./looks { Look }
 import ./results_panel as results
 import ./suggest { Suggestion }
 import ./survey { Survey }
+import ./trial { Trial }
 import ./wording
 
 const detail_rows = 8
@@ -75,6 +76,8 @@ fn run_cell(state: App, run: Size, column: Size) {
 }
 
 fn run_details(state: App, run: Size) {
+  if state.trial is some(tried) { return trial_details(state.survey.value, tried) }
+
   length = wording.length(state.plan.checks.net.links[run].meters)
   ui.label("{wording.run_title(state.survey.value, run)}, {length}", style: Style { bold: true })
   if state.results.verdict.blames(run) {
@@ -84,6 +87,24 @@ fn run_details(state: App, run: Size) {
   }
 
   ui.text(grade_meaning(state, run))
+}
+
+fn trial_details(current: Survey, tried: Trial) {
+  title = wording.run_title(current, tried.run)
+  ui.label("If {title} were {tried.mistake_mm} mm off", style: Style { bold: true })
+  match tried.blamed {
+    [] => {
+      ui.text("It would slip through.", style: Look.unchecked.style())
+      if tried.harm_mm > 0.0 {
+        ui.text("Heights would be wrong by up to {tried.harm_mm} mm.")
+      }
+    }
+    [_] => ui.text("It would be caught, and traced to this run.", style: Look.located.style())
+    else => ui.text(
+      "It would be caught, and blamed on {wording.any_of(current, tried.blamed)}.",
+      style: Look.caught.style(),
+    )
+  }
 }
 
 fn grade_meaning(state: App, run: Size) -> Text {

@@ -4,7 +4,16 @@ import ./network { Elevation, Height }
 import ./survey { Accuracy, Distance, Millimeters, Survey }
 import ./wording
 
-pub type Question = name(Square) | height(Square) | rise(Size) | length(Size) | scale | accuracy
+const usual_mistake_mm = 50
+
+pub type Question =
+  | name(Square)
+  | height(Square)
+  | rise(Size)
+  | length(Size)
+  | mistake(Size)
+  | scale
+  | accuracy
 
 pub data Prompt { question: Question, typed: Text }
 
@@ -12,6 +21,7 @@ pub table BadAnswer | message: Str {
   height            | "Type meters with at most 4 decimals, from -100000 to 100000."
   distance          | "Type whole meters, from 1 to 40000000."
   accuracy          | "Type millimeters with at most 2 decimals, from 0.01 to 1000."
+  mistake           | "Type whole millimeters, from -100000000 to 100000000."
 }
 
 pub fn Question.label(self, current: Survey) -> Text {
@@ -20,6 +30,8 @@ pub fn Question.label(self, current: Survey) -> Text {
     :height(square) => "Known height of {current.markers[square].name} in m (blank if unknown):"
     :rise(run) => "Rise of {wording.run_title(current, run)} in m (blank if unmeasured):"
     :length(run) => "Length of {wording.run_title(current, run)} in m (blank for the map's):"
+    :mistake(run) =>
+      "Mistake to try in {wording.run_title(current, run)}, in mm (blank for {usual_mistake_mm}):"
     :scale => "Side of a map square in m:"
     :accuracy => "Standard error of a 1 km run in mm:"
   }
@@ -32,6 +44,7 @@ pub fn Question.current_answer(self, current: Survey) -> Text {
     :height(square) => current.markers[square].height.map(height => height.text()) else ""
     :rise(run) => current.runs[run].rise.map(rise => rise.text()) else ""
     :length(run) => current.runs[run].meters.map(meters => "{meters}") else ""
+    :mistake(_) => ""
     :scale => "{current.square_meters}"
     :accuracy => current.accuracy.text()
   }
@@ -52,6 +65,22 @@ pub fn distance(typed: Str) -> Distance {
 pub fn accuracy(typed: Str) -> Accuracy {
   number = Millimeters.read(typed.trim()) else fail BadAnswer.accuracy
   Accuracy.of(number) else fail BadAnswer.accuracy
+}
+
+pub fn mistake(typed: Str) -> Height {
+  mm = if typed.is_blank() {
+    usual_mistake_mm
+  } else {
+    typed.trim().to_int() else fail BadAnswer.mistake
+  }
+
+  units = mm.checked_mul(10) else fail BadAnswer.mistake
+  Height.of(Elevation.units(units)) else fail BadAnswer.mistake
+}
+
+test "a mistake is typed in millimeters" {
+  expect mistake("-7") == -0.007 and mistake("") == 0.05
+  expect mistake(each("0.5", "100000001", "{Int.max_value()}")) fails :mistake
 }
 
 test "a length and an accuracy have to be above zero" {

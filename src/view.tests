@@ -167,3 +167,17 @@ test "a suggestion is drawn on the map, and Enter adds it" {
   expect planner.press("u").contains("checks 3")
   expect planner.press("\r".repeat(12)).contains("No short run")
 }
+
+test "a trial shows whether a mistake would slip through, be caught or be located" {
+  var planner = Driver()
+  _ = planner.press(measured_ring)
+  before = planner.state.survey.value
+  var screen = planner.press("\x1b[5~t8\r")
+  expect screen.contains("would slip through") and screen.contains("up to 6 mm")
+  screen = planner.press("t\r")
+  expect screen.contains("#1 A→B, #2 B→C, #3 C→D or #4 D→A.") and screen.contains("××")
+  expect not planner.press("h").contains("××") and planner.state.survey.value == before
+
+  expect planner.press("hhrL\r\x1bt\r").contains("It would be caught, and traced")
+  expect planner.press("xxt9000\r").contains("would slip through")
+}

@@ -15,12 +15,14 @@ pub fn run_name(current: Survey, run: Size) -> Text { route_name(current, curren
 pub fn run_title(current: Survey, run: Size) -> Text { "#{run + 1} {run_name(current, run)}" }
 
 const max_named_runs = 6
+const no_break_space = "\u{a0}"
 
 // Lists runs as alternatives, as in "#1 A→B, #2 B→C or #3 C→D".
 pub fn any_of(current: Survey, runs: [Size]) -> Text {
   require not runs.is_empty()
 
-  var names = runs.first_items(max_named_runs).map(run => run_title(current, run))
+  var names = runs.first_items(max_named_runs)
+    .map(run => run_title(current, run).replace(" ", no_break_space))
   if runs.size > names.size {
     names.push((runs.size - names.size).with_noun("other", "others"))
   }
