@@ -35,6 +35,7 @@ pub data App {
   cursor: Square = Square { x: 0, y: 0 },
   tool: Tool = :pointer,
   viewport: Viewport = Viewport {},
+  shows_help: Bool = false,
   prompt: Prompt? = none,
   notice: Text = "",           // shown until the next key
   trial: Trial? = none,        // shown until the next key

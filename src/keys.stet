@@ -28,6 +28,11 @@ pub fn press(edit state: App, key: Key, mods: Mods) -> Bool {
 
   if mods is not (:plain | :shift) { return false }
 
+  if state.shows_help {
+    state.shows_help = false
+    return true
+  }
+
   if direction_of(key) is some(direction) {
     is_stride = mods is :shift or key is :char('A'..='Z')
     state.move_cursor(direction, if is_stride { stride } else { 1 })
@@ -65,6 +70,7 @@ pub fn press(edit state: App, key: Key, mods: Mods) -> Bool {
     :char('m') => state.place_marker()
     :char('f') => state.fix_height()
     :char('X') => state.remove_marker()
+    :char('?') => state.shows_help = true
     :escape => {}
     else => return false
   }

@@ -1,4 +1,4 @@
-// heightloops FILE
+// heightloops [--sample] FILE
 //
 // Plans and adjusts a network of survey runs, on a full screen. FILE is saved as it changes.
 import cli
@@ -8,12 +8,16 @@ import system
 import terminal
 import extra/term_ui as ui
 import ./app { App }
+import ./sample
 import ./survey { Survey }
 import ./survey_file { SurveyFile }
 import ./view
 
 // Plans and adjusts a network of survey runs, which is kept in FILE. Press ? in it for help.
-data Options { file: cli.File }
+data Options {
+  file: cli.File,
+  sample: Bool,  // start a new FILE as a sample town
+}
 
 Options is cli.Cli { file as "FILE" }
 
@@ -27,8 +31,9 @@ const screen_options = ui.Options { uses_mouse: false, uses_alt: false }
 
 type Failure { message: LogLine }
 
-// `saved_revision` is the App's revision when it was opened or last saved.
-type State { app: App, file: SurveyFile, saved_revision: Int = 0 }
+// `saved_revision` is the App's revision when it was opened or last saved. The sample starts
+// unsaved.
+type State { app: App, file: SurveyFile, saved_revision: Int? }
 
 fn State.is_saved(self) -> Bool { @saved_revision == @app.revision }
 
@@ -56,7 +61,15 @@ fn open(options: Options) -> State {
     }
   }
 
-  State { app: App(found else Survey()), file }
+  if not options.sample {
+    return State { app: App(found else Survey()), file, saved_revision: 0 }
+  }
+
+  if found is not none {
+    fail Failure { message: "that file already exists, so open it without --sample" }
+  }
+
+  State { app: App(sample.town()), file, saved_revision: none }
 }
 
 // Takes over the terminal, runs the view until it ends, and then puts the terminal back.

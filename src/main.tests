@@ -102,3 +102,14 @@ test "it says so if there's no terminal" with scenarios {
     expect read_file("town.json") is none
   })
 }
+
+test "the sample starts a new file, and never replaces one" with scenarios {
+  scenarios.run(main, autostart: false, () => {
+    process = start("--sample town.json")
+    process.type_text("q")
+    expect process.wait_for_exit(2s) == 0 and saved_markers() == 12
+
+    result = run_command("--sample town.json")
+    expect result.exit_code == 1 and result.stderr.contains("already exists")
+  })
+}

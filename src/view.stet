@@ -2,13 +2,14 @@
 import extra/term_ui as ui
 import extra/tui { Style }
 import ./app { App, Page, Tool }
+import ./help
 import ./keys
 import ./looks
 import ./map_view
 import ./panel
 
 table key_hints(tool: Tool) -> Str {
-  :pointer => "d draw road  m marker  f fix height  r run  q quit"
+  :pointer => "d road  m marker  f fix  r run  Tab select  t try mistake  ? help  q quit"
   :road    => "Move to lay road.  Esc stop"
   :eraser  => "Move to erase road.  Esc stop"
   :run(_)  => "Move along the roads.  Enter ends the run at a marker, or pins it.  Esc stop"
@@ -22,6 +23,11 @@ pub fn show(edit state: App) {
   if ui.is_pressed(:char('q')) { ui.quit() }
 
   title_bar(state)
+  if state.shows_help {
+    help.show()
+    return ui.label("Press any key to go back.", style: Style { dim: true })
+  }
+
   ui.row(height: :fill, () => {
     map_pane(edit state)
     ui.separator()

@@ -1,5 +1,8 @@
 import ./driver { Driver }
 import ./grid { Square }
+import ./sample
+import ./survey { Survey }
+import ./survey_file
 
 test "a road follows the cursor until the tool is put down" {
   var planner = Driver()
@@ -180,4 +183,40 @@ test "a trial shows whether a mistake would slip through, be caught or be locate
 
   expect planner.press("hhrL\r\x1bt\r").contains("It would be caught, and traced")
   expect planner.press("xxt9000\r").contains("would slip through")
+}
+
+test "help takes one key to close, and that key does nothing else" {
+  var planner = Driver()
+  expect planner.press("?").contains("Undo. Redo.")
+  expect not planner.press("d").contains("Undo") and planner.state.survey.roads.is_empty()
+}
+
+test "the sample has runs of every grade, and its mistake is located" {
+  var planner = Driver(sample.town())
+  expect planner.press("").contains("3 unchecked  ━ 4 caught  ═ 8 located")
+  expect planner.row_after("4", "#4")[..2] == ["#4", "B→E"]
+  expect planner.state.results.verdict.findings.map(finding => finding.runs) == [[3]]
+}
+
+// Whole commands, so that random steps get past the prompts.
+const commands = [
+  "h", "j", "k", "l", "H", "J", "K", "L", "d", "e", "m", "X", "f", "r", "x", "g", "v", "t", "u",
+  "U", "1", "2", "3", "4", "5", "?", "\t", "\x1b[Z", "\x1b[6~", "\r", "\x1b", "\x15", "5\tr",
+  "5\tX", "2\r", "v\x15100000\r", "v\x15\r", "g\x151\r", "g\x1540000000\r", "f\x15\r",
+  "f\x15-100000\r", "c\x150.01\r", "s\x1540000000\r", "t\r", "m\x15山 road\r",
+]
+
+test "no keys crash it at any size, and what's shown is what a reload would show" (
+  choices: List<u8>,
+  columns: u8,
+  rows: u8,
+  is_empty: Bool,
+) {
+  var planner = Driver(if is_empty { Survey() } else { sample.town() }, (columns % 100, rows % 30))
+  for choice in choices.first_items(40) { _ = planner.press(commands[choice % commands.size]) }
+
+  state = planner.state
+  reloaded = App(survey_file.decode(survey_file.encode(state.survey.value)))
+  expect reloaded.survey == state.survey
+  expect reloaded.plan == state.plan and reloaded.results == state.results
 }

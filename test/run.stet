@@ -28,7 +28,7 @@ fn main() {
   :started(child) = exec.start("{program} town.json", options) else panic("it didn't start")
   terminal = Exec.stream(child, :input) else panic("it has no terminal")
   var screen = tui.Pane.new(80, 24, 0)
-  wait_for(terminal, edit screen, "draw road")
+  wait_for(terminal, edit screen, "d road")
   terminal.add("d".bytes)
   wait_for(terminal, edit screen, "Move to lay road")
   terminal.add("q".bytes)
