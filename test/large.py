@@ -1,0 +1,102 @@
+#!/usr/bin/env python3
+"""Opens large surveys in the built program, $PROGRAM, and checks what it finds in them."""
+import fcntl
+import json
+import os
+import pty
+import random
+import re
+import select
+import struct
+import subprocess
+import sys
+import termios
+import time
+
+SIDE = 100
+PAGE_DOWN, CLEAR_LINE, REDRAW = "\x1b[6~", "\x15", "\x0c"
+
+
+def survey(places, pairs, fixed, mistakes):
+    """Markers are two squares apart. Every rise is exact, apart from the mistakes."""
+    rng = random.Random(1)
+    heights = {place: rng.randrange(100_000) / 1000 for place in places}
+    markers = [
+        {"name": f"M{i}", "at": [2 * x, 2 * y], "height": heights[x, y] if i in fixed else None}
+        for i, (x, y) in enumerate(places)
+    ]
+    runs = [
+        {
+            "route": [[2 * a[0], 2 * a[1]], [a[0] + b[0], a[1] + b[1]], [2 * b[0], 2 * b[1]]],
+            "rise": round(heights[b] - heights[a] + mistakes.get(i, 0), 4),
+        }
+        for i, (a, b) in enumerate(pairs)
+    ]
+    roads = [square for run in runs for square in run["route"]]
+    saved = {"square_meters": 100, "accuracy": 2, "roads": roads, "markers": markers, "runs": runs}
+    return saved, heights
+
+
+class Session:
+    def __init__(self, name, saved):
+        self.name = name
+        with open(name, "w") as file:
+            json.dump(saved, file)
+        self.keyboard, terminal = pty.openpty()
+        fcntl.ioctl(terminal, termios.TIOCSWINSZ, struct.pack("4H", 40, 120, 0, 0))
+        self.program = subprocess.Popen([os.environ["PROGRAM"], name], stdin=terminal, stdout=terminal)
+        os.close(terminal)
+        self.wait_for("Height Survey Loops")
+
+    def wait_for(self, text):
+        start, output = time.monotonic(), b""
+        while text not in re.sub(r"\x1b\[[0-9;?]*[a-zA-Z]", "", output.decode(errors="ignore")):
+            if not select.select([self.keyboard], [], [], 60)[0]:
+                self.program.kill()
+                sys.exit(f"{self.name}: never showed {text!r}")
+            output += os.read(self.keyboard, 65536)
+        print(f"{self.name}: {text!r} after {time.monotonic() - start:.2f} s")
+
+    def press(self, keys, expected):
+        os.write(self.keyboard, (keys + REDRAW).encode())
+        self.wait_for(expected)
+
+    def quit(self):
+        os.write(self.keyboard, b"q")
+        try:
+            while os.read(self.keyboard, 65536):
+                pass
+        except OSError:
+            pass  # This is how a read says that the program has closed the terminal.
+        assert self.program.wait() == 0
+        with open(self.name) as file:
+            return json.load(file)
+
+
+# A grid of streets, with one mistake in its second run.
+places = [(x, y) for y in range(SIDE) for x in range(SIDE)]
+pairs = [((x, y), (x + 1, y)) for x, y in places if x + 1 < SIDE]
+pairs += [((x, y), (x, y + 1)) for x, y in places if y + 1 < SIDE]
+saved, heights = survey(places, pairs, {len(places) // 2 + SIDE // 3}, {1: 0.25})
+session = Session("grid.json", saved)
+session.press("", f"{len(pairs) - 8} located")
+session.press("2", "locates 2")
+session.press("4", "is about 250.0 mm")
+session.press("\r\r" + CLEAR_LINE + "\r5" + PAGE_DOWN, f"{heights[places[10]]:.4f}")
+assert "rise" not in session.quit()["runs"][1]
+
+# The same, with a mistake in every run.
+rng = random.Random(2)
+saved, _ = survey(places, pairs, {0}, {i: rng.uniform(-1, 1) for i in range(len(pairs))})
+session = Session("ruined.json", saved)
+session.press("4", "more than these 10 mistakes")
+session.quit()
+
+# One long path between two known heights.
+places = [(x, 0) for x in range(SIDE * SIDE)]
+saved, _ = survey(places, list(zip(places, places[1:])), {0, len(places) - 1}, {7: 5})
+session = Session("path.json", saved)
+session.press("2", "locates 1")
+session.press("3", "5000.0")
+session.press("4", f"{len(places) - 1} blamed")
+session.quit()
