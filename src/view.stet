@@ -16,6 +16,7 @@ table key_hints(tool: Tool) -> Str {
 }
 
 const panel_columns = 38
+const question_columns = 64
 
 // This runs again after every key or timer.
 pub fn show(edit state: App) {
@@ -80,7 +81,8 @@ fn input_line(edit state: App) {
   edit prompt = state.prompt else return ui.label(key_hints(state.tool), style: Style { dim: true })
   var is_entered = false
   ui.row(gap: 1, () => {
-    ui.label(prompt.question.label(state.survey.value), style: Style { bold: true })
+    question = prompt.question.label(state.survey.value)
+    ui.label(question, style: Style { bold: true }, width: :at_most(question_columns))
     is_entered = ui.text_input("answer", edit prompt.typed)
   })
 

@@ -220,3 +220,8 @@ test "no keys crash it at any size, and what's shown is what a reload would show
   expect reloaded.survey == state.survey
   expect reloaded.plan == state.plan and reloaded.results == state.results
 }
+
+test "a long name leaves room to type" {
+  var planner = Driver()
+  expect planner.press("ddmm" + "x".repeat(100) + "\rf123.45").contains("123.45")
+}
