@@ -1,3 +1,6 @@
+import sim
+import system { FakeDisk }
+
 const street = `{"square_meters":50,"accuracy":1.50,"roads":[[0,0],[1,0],[2,0]],`
   + `"markers":[{"name":"A","at":[0,0],"height":10.2500},{"name":"B","at":[2,0]}],`
   + `"runs":[{"route":[[0,0],[1,0],[2,0]],"rise":-0.0001,"meters":97}]}`
@@ -17,4 +20,23 @@ test "a file that breaks a rule is refused, with the place" {
   expect reason_after(":97", ":0").contains("runs[0].meters")
   expect reason_after("10.2500", "1e9").contains("markers[0].height")
   expect reason_after("rise", "rize").contains("isn't known")
+}
+
+test "a failing disk leaves the old survey or a new one, and doesn't block the next save"
+    with Fs, Disk, FileInfo, FileControl = FakeDisk.new() {
+  Fs.files["town.json"] = copy street.bytes
+  (opened, _) = open("town.json")
+  var file = opened, current = decode(street)
+  simulate(() => {
+    for meters in [60, 70] {
+      current.square_meters = meters
+      file.save(current) catch _ {}
+    }
+  })
+
+  expect [50, 60, 70].has(decode(Fs.files["town.json"]).square_meters)
+  current.square_meters = 80
+  file.save(current)
+  Disk.restart(Sim.below(9))
+  expect decode(Fs.files["town.json"]) == current
 }
