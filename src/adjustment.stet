@@ -25,12 +25,15 @@ pub type Adjustment {
   pub readonly variances: Variances,
 }
 
+pub spec fn keeps_fixed_heights(net: Network, adjusted: Adjustment) -> Bool {
+  adjusted.heights.size == net.known.size and every marker in 0..net.known.size {
+    if net.known[marker] is some(fixed) { adjusted.heights[marker] == fixed }
+  }
+}
+
 pub fn Adjustment.of(checked: Checks) -> Adjustment {
   // **Fixed heights.** Adjustment never changes one.
-  claim result.heights.size == checked.net.known.size
-  claim every marker in 0..checked.net.known.size {
-    if checked.net.known[marker] is some(fixed) { result.heights[marker] == fixed }
-  }
+  claim keeps_fixed_heights(checked.net, result)
 
   // Heights are first carried along the forest exactly, so that only small shifts need floats.
   net = checked.net

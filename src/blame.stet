@@ -1,7 +1,7 @@
 // Finds the runs to blame for mismatches that are too large to be chance, by Baarda's data
 // snooping: the group of runs that best explains them is blamed and set aside, and the rest are
 // tested again.
-import ./adjustment { Adjustment }
+import ./adjustment { Adjustment, keeps_fixed_heights }
 import ./checks { Checks, are_in_same_loops }
 import ./network { Network }
 import ./survey { Accuracy }
@@ -42,6 +42,9 @@ pub type Fit {
 }
 
 pub fn Fit.of(take net: Network) -> Fit {
+  claim result.checks.net == old net
+  claim keeps_fixed_heights(old net, result.adjusted)
+
   checked = Checks.of(net)
   adjusted = Adjustment.of(checked)
   links = checked.net.links
@@ -133,6 +136,10 @@ fn suspects(before: Fit, after: Fit, worst: GroupTest, accuracy: Accuracy) -> Li
 pub data Results { fit: Fit, accuracy: Accuracy, verdict: Verdict }
 
 pub fn Results.of(take net: Network, accuracy: Accuracy) -> Results {
+  claim result.fit.checks.net == old net
+  claim keeps_fixed_heights(old net, result.fit.adjusted)
+  claim every finding in result.verdict.findings { is_fair(result.fit.checks, finding.runs) }
+
   fit = Fit.of(net)
   Results { verdict: Verdict.of(fit, accuracy), fit, accuracy }
 }

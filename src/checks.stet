@@ -139,10 +139,6 @@ pub fn Checks.grade(self, run: Size) -> Grade {
   if @group_size(group) == 1 { :located } else { :caught }
 }
 
-pub fn Checks.count(self, grade: Grade) -> Size {
-  List.filled_by(@group_of.size, run => @grade(run)).count(other => other == grade)
-}
-
 // Returns all of the runs in these groups, in order.
 pub fn Checks.runs_in(self, wanted: Set<Size>) -> List<Size> {
   claim every run in result { run < @group_of.size }

@@ -1,5 +1,4 @@
 import random
-import ./checks { Grade }
 
 fn plan_of(current: Survey) -> Checks { Checks.of(current.planned_network()) }
 
@@ -69,7 +68,7 @@ test "taking the best suggestion again and again ties every marker and locates e
   }
 
   plan = plan_of(current)
-  expect plan.count(Grade.located) == current.runs.size
+  expect (every run in 0..current.runs.size { plan.grade(run) is :located })
     and tied_markers(plan) == current.markers.size
 }
 
