@@ -13,7 +13,7 @@ const limit = 3.29
 // wrongly clears the guilty group less than once in a hundred times.
 const rival_margin = 6.0
 
-// Each finding takes another adjustment, and each is less sure than the one before it.
+// Each finding takes two more adjustments, and the more there are, the less sure each is.
 pub const max_findings = 10
 
 pub fn standard_error_mm(accuracy: Accuracy, meters: F64) -> F64 {
@@ -33,6 +33,8 @@ pub data GroupTest { run: Size, loop_meters: F64, mistake_mm: F64 }
 fn GroupTest.score(self, accuracy: Accuracy) -> F64 {
   (@mistake_mm / standard_error_mm(accuracy, @loop_meters)).powi(2)
 }
+
+fn GroupTest.is_failed(self, accuracy: Accuracy) -> Bool { @score(accuracy) > limit * limit }
 
 // A network with its checks, its adjustment and a test for each group.
 pub type Fit {
@@ -66,16 +68,17 @@ pub fn Fit.of(take net: Network) -> Fit {
 // Returns none if the run is unchecked.
 pub fn Fit.test_of(self, run: Size) -> GroupTest? { @tests[try @checks.group_of[run]] }
 
-fn Fit.without(self, run: Size) -> Fit {
+fn Fit.without(self, runs: [Size]) -> Fit {
+  if runs.is_empty() { return self }
   var net = copy @checks.net
-  net.links[run].is_used = false
+  for run in runs { net.links[run].is_used = false }
   Fit.of(net)
 }
 
 // One mistake, which is in one of these runs. Its sign only means something if there's just one.
 pub data Finding { runs: List<Size>, mistake_mm: F64 }
 
-// `has_more` says that mistakes are left after `max_findings`.
+// `has_more` says that the findings leave some mismatch unexplained.
 pub data Verdict { findings: List<Finding> = [], has_more: Bool = false }
 
 pub fn Verdict.blames(self, run: Size) -> Bool { @findings.any(finding => finding.runs.has(run)) }
@@ -96,25 +99,37 @@ pub fn Verdict.of(all: Fit, accuracy: Accuracy) -> Verdict {
   // **Together.** Runs whose errors can't be told apart are blamed together.
   claim every finding in result.findings { is_fair(all.checks, finding.runs) }
 
-  var findings = List<Finding>(), left = copy all
-  while worst_failure(left, accuracy) is some(worst) {
-    if findings.size == max_findings { return Verdict { findings, has_more: true } }
-    next = left.without(worst.run)
-
-    // Setting a run aside can merge groups, but never splits one.
-    groups =
-      Set.of(suspects(left, next, worst, accuracy).filter_map(run => all.checks.group_of[run]))
-    findings.push(Finding { runs: all.checks.runs_in(groups), mistake_mm: worst.mistake_mm })
-    left = next
+  var set_aside = List<Size>(), rest = copy all
+  while set_aside.size < max_findings and worst_failure(rest, accuracy) is some(worst) {
+    set_aside.push(worst.run)
+    rest = all.without(set_aside)
   }
 
-  Verdict { findings }
+  // Each one is now judged with all of the others set aside. That can merge its group with others,
+  // as when two of three runs are wrong and nothing says which two. It never splits a group.
+  var findings = List<Finding>()
+  while set_aside.get(findings.size) is some(run) {
+    others = set_aside.filter(other => other != run)
+    alone = all.without(others)
+    tested = alone.test_of(run) else panic("each run was still checked when it was set aside")
+    if tested.is_failed(accuracy) {
+      runs = suspects(alone, rest, tested, accuracy)
+      groups = Set.of(runs.filter_map(suspect => all.checks.group_of[suspect]))
+      findings.push(Finding { runs: all.checks.runs_in(groups), mistake_mm: tested.mistake_mm })
+    } else {
+      // The others explain it, so it's cleared, and they're judged again.
+      (set_aside, rest) = (others, alone)
+      findings.clear()
+    }
+  }
+
+  Verdict { findings, has_more: worst_failure(rest, accuracy) is not none }
 }
 
 fn worst_failure(fit: Fit, accuracy: Accuracy) -> GroupTest? {
   tests = fit.tests.values()
   worst = try tests.max_by(group => group.score(accuracy))
-  if worst.score(accuracy) > limit * limit { worst } else { none }
+  if worst.is_failed(accuracy) { worst } else { none }
 }
 
 // Returns the runs of the worst group and of its rivals. A rival explains the mismatches nearly as

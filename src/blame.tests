@@ -27,7 +27,28 @@ test "a located mistake comes with its size and sign" {
 }
 
 test "measurements that point equally to two runs blame both" {
-  expect blamed(repeated(3), [(0, -0.05), (2, 0.05)])[0] == [0, 2]
+  expect blamed(repeated(3), [(0, -0.006), (2, 0.006)]) == [[0, 2]]
+}
+
+test "when three runs all disagree, any two could be the wrong ones" {
+  findings = blamed(repeated(3), [(0, -0.05), (2, each(0.05, 0.2))])
+  expect findings.map(runs => runs.size) == [2, 2]
+  expect Set.of(findings[0] + findings[1]) == Set.of([0, 1, 2])
+}
+
+test "two mistakes side by side each get their own size" {
+  findings = verdict_on(repeated(4), [(0, 0.2), (1, -0.05)]).findings
+  expect findings.map(finding => (finding.runs, finding.mistake_mm.round()))
+    == [([0], 200.0), ([1], -50.0)]
+}
+
+test "a run that looked worst at first is cleared if other mistakes explain it" {
+  // Run 0 joins two markers that each have a wrong run and three right ones to the known height.
+  spokes: List<(Size, Size)> = List.filled(4, (0, 1)) + List.filled(4, (0, 2))
+  var net = networks.of(3, [0], [(1, 2)] + spokes)
+  net.links[0].meters = 10
+  (net.links[1].meters, net.links[5].meters) = (100, 100)
+  expect blamed(net, [(1, 0.1), (5, -0.1)]).sorted() == [[1], [5]]
 }
 
 test "a long run only tells two short ones apart if the mistake is large" {

@@ -91,8 +91,8 @@ pub fn finding_details(state: App, row: Size) {
   }
 
   ui.text(explanation(state.survey.value, verdict.findings[row]))
-  if row > 0 {
-    ui.text("This assumes that those above are right.", style: Style { dim: true })
+  if verdict.findings.size > 1 {
+    ui.text("With several mistakes, each is less sure.", style: Style { dim: true })
   }
 }
 
