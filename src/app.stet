@@ -147,7 +147,9 @@ pub fn App.extend_run(edit self, drawn: Drawing) {
 
 pub fn App.remove_run(edit self) {
   run = @run_to_change() else return
+  title = wording.run_title(@survey.value, run)
   @change(draft => draft.remove_run(run))
+  @say("Removed {title}. Press u to undo.")
 }
 
 pub fn App.enter_rise(edit self) { @ask(:rise(@run_to_change() else return)) }
@@ -166,7 +168,10 @@ pub fn App.place_marker(edit self) {
 
 pub fn App.remove_marker(edit self) {
   square = @cursor
-  @change(draft => draft.remove_marker(square))
+  runs_before = @survey.runs.size
+  if not @change(draft => draft.remove_marker(square)) { return }
+  runs = (runs_before - @survey.runs.size).with_noun("run", "runs")
+  @say("Removed the marker and {runs}. Press u to undo.")
 }
 
 pub fn App.fix_height(edit self) {

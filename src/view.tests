@@ -81,7 +81,8 @@ test "the cursor and the list select runs together" {
   _ = planner.press("\x1b[Z")
   expect planner.state.selected == 0 and planner.state.cursor == Square { x: 3, y: 0 }
   screen = planner.press("x")
-  expect screen.contains("B→C") and not screen.contains("A→B")
+  expect screen.contains("#1 B→C") and screen.contains("Removed #1 A→B")
+  expect not planner.press("\x1b").contains("A→B")
 }
 
 test "undo takes back a change or a whole stroke of road, and redo restores it" {
@@ -96,7 +97,8 @@ test "undo takes back a change or a whole stroke of road, and redo restores it" 
 
 test "undo brings back a marker's runs, and stops the run that's being drawn" {
   var planner = Driver()
-  expect planner.press(block + "rL\rJ\r\x1bKX").contains("0 unchecked")
+  screen = planner.press(block + "rL\rJ\r\x1bKX")
+  expect screen.contains("0 unchecked") and screen.contains("Removed the marker and 2 runs")
   expect planner.press("u").contains("2 unchecked")
   expect planner.press("rJu").contains("1 unchecked") and planner.state.tool is :pointer
 }
