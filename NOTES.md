@@ -5,6 +5,8 @@
   A wrong one shows up as a mistake in the runs beside it.
 - **Where does the map come from?** The spec names no source, so the planner draws the roads, on a
   grid of squares.
+- **Should a blamed run be left out of the adjustment?** It stays in until the user corrects or
+  clears it, since the blame may cover several runs. The page of heights warns of that.
 
 ## Rules that must always hold
 1. A run that belongs to no loop, and to no path between known heights, is marked unchecked. No
@@ -16,3 +18,26 @@
 6. Every run follows roads from one marker to another.
 7. My work isn't lost: a file that can't be read, or that someone else has changed, is never
    overwritten, and I'm told when a save fails.
+
+## Other rules
+- A new map has squares of 100 m, and a run of 1 km has a standard error of 2 mm. Both can be changed.
+- Road squares are joined if they share a side. A road can't be erased under a marker or a run.
+- A run ties only the markers at its ends, and not those that it passes.
+- A run's length is its length on the map, unless it's given one. Runs are numbered in order, so
+  removing one renumbers those after it.
+- Heights and rises have at most four decimals and are within 100 km of zero. A length is 1 m to
+  40,000 km. Anything else is refused, and never rounded.
+- Pages 1 and 2 grade the whole plan. The others go by the measured runs alone.
+- A marker has no height unless measured runs connect it to a known one.
+- The loops that are listed are an independent set of small ones. Every other is a combination of them.
+- A mismatch counts as a mistake beyond 3.29 standard errors, which chance exceeds once in a thousand
+  tests. So a network with thousands of runs will raise a few false alarms.
+- The grades suppose one mistake at a time. A small mistake in a located run may still be blamed on
+  several, if they explain it almost equally well.
+- At most 10 mistakes are listed, and the page says if there are more.
+- Up to 20 runs are suggested, each a repeat or a run to one of a marker's six nearest neighbors by
+  road. Those that tie markers to a known height come first, then those that check unchecked runs,
+  and then the rest. Within each kind, they're ordered by gain for their length.
+- Undo goes back 100 changes, and a stroke of road counts as one.
+- A change is saved within half a second. If the survey still can't be saved at the end, it's printed
+  as JSON, and the program exits with 1.
