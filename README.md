@@ -46,7 +46,7 @@ type `-5.2651` and press Enter, and the blame clears.
 - That each suggestion does what it says, by adding it.
 - The screen and the keys, including that they show the results above.
 - Saving, with a failing disk, a kill and two copies running at once.
-- Surveys of 10,000 markers and 19,800 runs. At that size a change to the runs takes about half a
+- Surveys of 10,000 markers and 19,800 runs. At that size a change to the runs takes under a
   second, or several seconds if there are many mistakes.
 
 ## The code

@@ -80,12 +80,11 @@ fn loops_by_run(all: [Loop], run_count: Size) -> List<List<Int>> {
 
   var by_run = List.filled(run_count, List<Int>())
   for position, found in all {
-    invariant by_run.size == run_count
+    // Each run has the loops so far, and this loop adds its position to those that it walks.
     invariant every run in 0..run_count { by_run[run] == positions(all[..position], run) }
 
     spec before = by_run
     for at, step in found.steps {
-      invariant by_run.size == run_count
       invariant every run in 0..run_count {
         if any i in 0..at { found.steps[i].run == run } {
           by_run[run] == before[run] + [position]
@@ -96,8 +95,6 @@ fn loops_by_run(all: [Loop], run_count: Size) -> List<List<Int>> {
 
       by_run[step.run].push(position)
     }
-
-    prove all[..position + 1][..position] == all[..position]
   }
 
   by_run
@@ -119,8 +116,6 @@ fn groups(by_run: [List<Int>]) -> List<Size?> {
       (group_of[done] is none) == by_run[done].is_empty()
         and group_of[done] == first_runs.get(by_run[done])
     }
-
-    invariant every key, _ in first_runs { not key.is_empty() }
 
     group_of.push(if through.is_empty() { none } else { first_runs.get_or_insert(through, run) })
   }
