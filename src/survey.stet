@@ -145,9 +145,50 @@ fn Survey.link(self, run: Run) -> Link {
   }
 }
 
+// Whether the network has this survey's markers and runs, in order, and no others. Each run has its
+// own ends and its own length, and the same markers are fixed.
+spec fn Survey.is_drawn_as(self, net: Network) -> Bool {
+  net.known.size == @markers.size
+    and net.links.size == @runs.size
+    and (every i in 0..@markers.size {
+      (net.known[i] is none) == (@markers.value_at(i).height is none)
+    })
+    and every i in 0..@runs.size {
+      (run, link) = (@runs[i], net.links[i])
+      @has_marker_at(link.from, run.route[0])
+        and @has_marker_at(link.to, run.route[run.route.size - 1])
+        and link.meters == (run.meters else (run.route.size - 1) * @square_meters)
+    }
+}
+
+spec fn Survey.has_marker_at(self, marker: Size, square: Square) -> Bool {
+  marker < @markers.size and @markers.key_at(marker) == square
+}
+
+// Whether it also has the heights and rises that were entered, and uses just the measured runs.
+pub spec fn Survey.is_measured_as(self, net: Network) -> Bool {
+  @is_drawn_as(net)
+    and (every i in 0..@markers.size { net.known[i] == @markers.value_at(i).height })
+    and every i in 0..@runs.size {
+      link = net.links[i]
+      if @runs[i].rise is some(rise) {
+        link.is_used and link.rise == rise
+      } else {
+        not link.is_used
+      }
+    }
+}
+
+// Whether it also uses every run, and is level, so that it has no mismatch.
+pub spec fn Survey.is_planned_as(self, net: Network) -> Bool {
+  @is_drawn_as(net)
+    and (every known in net.known { (known else 0) == 0 })
+    and every link in net.links { link.is_used and link.rise == 0 }
+}
+
 // Returns the network in which only the measured runs are used.
 pub fn Survey.measured_network(self) -> Network {
-  claim result.known == @markers.values().map(marker => marker.height)
+  claim @is_measured_as(result)
 
   Network {
     known: @markers.values().map(marker => marker.height),
@@ -161,6 +202,8 @@ pub fn Survey.measured_network(self) -> Network {
 
 // Returns all of the runs, as if they were measured perfectly on level ground.
 pub fn Survey.planned_network(self) -> Network {
+  claim @is_planned_as(result)
+
   Network {
     known: @markers.map((_, marker) => marker.height.map(_ => Height.units(0))),
     links: @runs.map(run => @link(run)),
