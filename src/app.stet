@@ -21,26 +21,34 @@ pub data Drawing { settled: List<Square>, whole: List<Square>? }
 const undo_steps = 100
 
 // This is copied for every key, so whatever is large is Frozen.
-pub data App {
-  survey: Frozen<Survey>,
-  revision: Int = 0,  // goes up whenever the survey changes
+pub type App {
+  pub readonly survey: Frozen<Survey>,
+  pub readonly revision: Int = 0,
   past: List<Frozen<Survey>> = [],
   future: List<Frozen<Survey>> = [],  // what has been undone
   is_in_stroke: Bool = false,         // whether the tool in hand has changed the roads yet
-  plan: Frozen<Fit>,
-  results: Frozen<Results>,
-  suggestions: Frozen<List<Suggestion>> = Frozen.of([]),
-  page: Page = :runs,
-  selected: Size = 0,  // a row of the list
-  cursor: Square = Square { x: 0, y: 0 },
-  tool: Tool = :pointer,
-  viewport: Viewport = Viewport {},
-  shows_help: Bool = false,
-  prompt: Prompt? = none,
-  notice: Text = "",           // shown until the next key
-  trial: Trial? = none,        // shown until the next key
-  save_problem: Text? = none,  // why the last save failed
+  pub readonly plan: Frozen<Fit>,
+  pub readonly results: Frozen<Results>,
+  pub readonly suggestions: Frozen<List<Suggestion>> = Frozen.of([]),
+  pub readonly page: Page = :runs,
+  pub readonly selected: Size = 0,  // a row of the list
+  pub readonly cursor: Square = Square { x: 0, y: 0 },
+  pub tool: Tool = :pointer,
+  pub viewport: Viewport = Viewport {},
+  pub shows_help: Bool = false,
+  pub prompt: Prompt? = none,
+  pub notice: Text = "",           // shown until the next key
+  pub trial: Trial? = none,        // shown until the next key
+  pub save_problem: Text? = none,  // why the last save failed
 }
+  // **Up to date.** The plan and the results are always those of the survey as it is now.
+  claim @survey.is_planned_as(@plan.checks.net)
+  claim @survey.is_measured_as(@results.fit.checks.net) and @results.accuracy == @survey.accuracy
+
+  // A save goes by the revision, so a change that left it alone would never be saved.
+  claim every method {
+    @revision > old @revision or (@revision == old @revision and identical(@survey, old @survey))
+  }
 
 pub fn App.new(take opened: Survey) -> App {
   App {
@@ -66,25 +74,25 @@ fn App.change(edit self, apply: fn(edit Survey) fails Refusal) -> ignorable Bool
   if @past.size > undo_steps { _ = @past.remove(0) }
   @is_in_stroke = is_stroke
   @future.clear()
-  @survey = Frozen.of(changed)
-  @refresh()
+  @switch_to(Frozen.of(changed))
   true
 }
 
 pub fn App.undo(edit self) {
   earlier = @past.pop() else return @say("There's nothing to undo.")
-  @future.push(replace(edit @survey, earlier))
-  @refresh()
+  @future.push(@survey)
+  @switch_to(earlier)
 }
 
 pub fn App.redo(edit self) {
   later = @future.pop() else return @say("There's nothing to redo.")
-  @past.push(replace(edit @survey, later))
-  @refresh()
+  @past.push(@survey)
+  @switch_to(later)
 }
 
-// Works out again whatever a change to the survey has affected.
-fn App.refresh(edit self) {
+// Replaces the survey, and works out again whatever that affects.
+fn App.switch_to(edit self, take next: Frozen<Survey>) {
+  @survey = next
   @revision += 1
   planned = @survey.planned_network()
   if planned != @plan.checks.net { @plan = Frozen.of(Fit.of(planned)) }

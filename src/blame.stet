@@ -42,10 +42,10 @@ pub type Fit {
   pub readonly adjusted: Adjustment,
   tests: Map<Size, GroupTest>,
 }
+  claim keeps_fixed_heights(@checks.net, @adjusted)
 
 pub fn Fit.of(take net: Network) -> Fit {
   claim result.checks.net == old net
-  claim keeps_fixed_heights(old net, result.adjusted)
 
   checked = Checks.of(net)
   adjusted = Adjustment.of(checked)
@@ -148,12 +148,15 @@ fn suspects(before: Fit, after: Fit, worst: GroupTest, accuracy: Accuracy) -> Li
 }
 
 // All that the measurements say, for runs of a given accuracy.
-pub data Results { fit: Fit, accuracy: Accuracy, verdict: Verdict }
+pub type Results {
+  pub readonly fit: Fit,
+  pub readonly accuracy: Accuracy,
+  pub readonly verdict: Verdict,
+}
+  claim every finding in @verdict.findings { is_fair(@fit.checks, finding.runs) }
 
 pub fn Results.of(take net: Network, accuracy: Accuracy) -> Results {
-  claim result.fit.checks.net == old net
-  claim keeps_fixed_heights(old net, result.fit.adjusted)
-  claim every finding in result.verdict.findings { is_fair(result.fit.checks, finding.runs) }
+  claim result.fit.checks.net == old net and result.accuracy == accuracy
 
   fit = Fit.of(net)
   Results { verdict: Verdict.of(fit, accuracy), fit, accuracy }

@@ -162,7 +162,7 @@ spec fn Survey.is_drawn_as(self, net: Network) -> Bool {
 }
 
 spec fn Survey.has_marker_at(self, marker: Size, square: Square) -> Bool {
-  marker < @markers.size and @markers.key_at(marker) == square
+  marker < @markers.size and @markers.keys()[marker] == square
 }
 
 // Whether it also has the heights and rises that were entered, and uses just the measured runs.
