@@ -2,7 +2,8 @@
 // snooping: the group of runs that best explains them is blamed and set aside, and the rest are
 // tested again.
 import ./adjustment { Adjustment, keeps_fixed_heights }
-import ./checks { Checks, are_in_same_loops }
+import ./checks { Checks }
+import ./loops { are_alike }
 import ./network { Network }
 import ./survey { Accuracy }
 
@@ -89,7 +90,7 @@ spec fn is_fair(checked: Checks, runs: [Size]) -> Bool {
   every a in 0..checked.group_of.size {
     if runs.has(a) {
       checked.group_of[a] is not none and every b in 0..checked.group_of.size {
-        if are_in_same_loops(checked.loops, a, b) { runs.has(b) }
+        if are_alike(checked.net, a, b) { runs.has(b) }
       }
     }
   }

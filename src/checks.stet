@@ -1,6 +1,9 @@
 // How well each run is checked. A mistake in a run upsets exactly the loops that pass through it.
 // So it's caught if there are any, and it's located if no other run is in just the same loops.
-import ./loops { Loop, is_closed, walks_each_run_once }
+import ./loops {
+  Loop, are_alike, are_in_same_loops, is_closed, is_complete, is_on_a_loop, passes,
+  walks_each_run_once,
+}
 import ./network { Network }
 import ./paths { Forest }
 
@@ -17,22 +20,13 @@ pub type Checks {
 }
   claim @group_of.size == @net.links.size
   claim every found in @loops { is_closed(@net, found.steps) }
-  claim every run in 0..@group_of.size {
-    (@group_of[run] is none) == every found in @loops { not passes(found, run) }
-  }
+  claim every run in 0..@group_of.size { (@group_of[run] is none) == not is_on_a_loop(@net, run) }
   claim every a in 0..@group_of.size {
-    every b in 0..@group_of.size {
-      (@group_of[a] == @group_of[b]) == are_in_same_loops(@loops, a, b)
-    }
+    every b in 0..@group_of.size { (@group_of[a] == @group_of[b]) == are_alike(@net, a, b) }
   }
-
-pub spec fn passes(found: Loop, run: Int) -> Bool {
-  any step in found.steps { step.run == run }
-}
-
-pub spec fn are_in_same_loops(all: [Loop], a: Int, b: Int) -> Bool {
-  every found in all { passes(found, a) == passes(found, b) }
-}
+  claim every group: Size {
+    (@group_sizes.get(group) else 0) == @group_of.count(other => other == group)
+  }
 
 pub fn Checks.of(take net: Network) -> Checks {
   claim result.net == old net
@@ -41,9 +35,7 @@ pub fn Checks.of(take net: Network) -> Checks {
   found = loops.find(net, forest)
   group_of = groups(loops_by_run(found, net.links.size))
   prove every a in 0..group_of.size {
-    every b in 0..group_of.size {
-      (group_of[a] == group_of[b]) == are_in_same_loops(found, a, b)
-    }
+    every b in 0..group_of.size { (group_of[a] == group_of[b]) == are_alike(net, a, b) }
   } by {
     same_positions(found, a, b)
   }
@@ -126,9 +118,14 @@ fn groups(by_run: [List<Int>]) -> List<Size?> {
 pub fn Checks.group_size(self, group: Size) -> Int { @group_sizes[group] }
 
 pub fn Checks.grade(self, run: Size) -> Grade {
-  // **Unchecked.** A run is marked unchecked unless it's on a closed loop.
-  claim (result is not :unchecked)
-    == any found in @loops { passes(found, run) and is_closed(@net, found.steps) }
+  // **Unchecked.** A run is marked unchecked if it's on no loop, and only then.
+  claim (result is :unchecked) == not is_on_a_loop(@net, run)
+
+  // A run is only promised to be located if some loop tells it from each of the others.
+  claim if result is not :unchecked {
+    (result is :located)
+      == every other in 0..@net.links.size { other == run or not are_alike(@net, run, other) }
+  }
 
   group = @group_of[run] else return :unchecked
   if @group_size(group) == 1 { :located } else { :caught }

@@ -1,4 +1,6 @@
 // Finds the loops that check a network. "Loop" includes a path between known heights.
+part completeness
+
 import ./network { Network, Step, ground }
 import ./paths { Exits, Forest }
 
@@ -33,6 +35,36 @@ spec fn is_known(net: Network, marker: Size) -> Bool {
   marker < net.known.size and net.known[marker] is not none
 }
 
+pub spec fn passes(found: Loop, run: Int) -> Bool {
+  any step in found.steps { step.run == run }
+}
+
+pub spec fn are_in_same_loops(all: [Loop], a: Int, b: Int) -> Bool {
+  every found in all { passes(found, a) == passes(found, b) }
+}
+
+// Whether there's any way round that passes through the run, found or not.
+pub spec fn is_on_a_loop(net: Network, run: Int) -> Bool {
+  any around: Loop { is_closed(net, around.steps) and passes(around, run) }
+}
+
+// Whether no way round passes through one run and not the other, so that nothing tells their errors
+// apart.
+pub spec fn are_alike(net: Network, a: Int, b: Int) -> Bool {
+  every around: Loop {
+    if is_closed(net, around.steps) { passes(around, a) == passes(around, b) }
+  }
+}
+
+// Whether these loops say all that the network's loops could: no other would check one more run, or
+// tell two more runs apart.
+pub spec fn is_complete(net: Network, all: [Loop]) -> Bool {
+  every a: Int {
+    (is_on_a_loop(net, a) == any found in all { passes(found, a) })
+      and every b: Int { are_alike(net, a, b) == are_in_same_loops(all, a, b) }
+  }
+}
+
 // The search is only tested, so each loop that it proposes is checked here.
 fn checked_loop(net: Network, take steps: List<Step>) -> Loop {
   claim is_closed(net, result.steps)
@@ -60,9 +92,11 @@ fn checked_loop(net: Network, take steps: List<Step>) -> Loop {
 // Returns independent loops, of which every other loop is a combination.
 pub fn find(net: Network, forest: Forest) -> List<Loop> {
   claim every found in result { is_closed(net, found.steps) }
+  claim is_complete(net, result)
 
   var found = List<Loop>()
   for steps in propose(net, forest) { found.push(checked_loop(net, steps)) }
+  check_complete(net, forest, found)
   found
 }
 
