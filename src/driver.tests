@@ -1,7 +1,8 @@
 // Types at the interface with no terminal, for the tests of other modules.
 import extra/term_ui as ui
-import extra/tui { Color, Frame }
+import extra/tui { Color, Frame, Style }
 import ./app { App }
+import ./grid { Square }
 import ./survey { Survey }
 import ./view
 
@@ -32,4 +33,19 @@ pub fn Driver.row_after(edit self, keys: Str, text: Str) -> List<Text> {
   panel = screen.lines().map(line => line.split_text("│").last() else "")
   row = panel.first_where(line => line.contains(text)) else return [screen]
   row.words().map(word => copy word)
+}
+
+// Returns the style of each square that's on the map now.
+pub fn Driver.map_styles(edit self) -> Map<Square, Style> {
+  lines = @frame().runs()
+  shown = @state.viewport
+  var styles = Map<Square, Style>()
+  for row in 0..shown.height {
+    cells = lines[row + 1].flat_map(run => run.text.char_list().map(_ => run.style))
+    for i in 0..shown.width {
+      styles[Square { x: shown.left + i, y: shown.top + row }] = cells[2 * i]
+    }
+  }
+
+  styles
 }

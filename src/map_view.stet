@@ -40,26 +40,22 @@ pub fn paint(edit frame: Frame, state: App) {
   map.show(edit frame)
 }
 
-// Where runs share a road, the one that most needs attention is on top.
+// Where runs share a road, the one that most needs attention is on top, even if another is
+// selected.
 fn draw_runs(edit map: Sketch, state: App) {
   var run_looks = looks.on_page(state)
   if state.trial is some(tried) {
     for run in tried.blamed { run_looks[run] = :blamed }
   }
 
+  if state.tool is :pointer {
+    for run in state.highlighted_runs() { map.highlight(state.survey.runs[run].route) }
+  }
+
   for layer in Look.all {
     for run, look in run_looks {
       if look == layer { map.draw_route(state.survey.runs[run].route, look.pen()) }
     }
-  }
-
-  if state.tool is not :pointer { return }
-  for run in state.highlighted_runs() {
-    pen = run_looks[run].pen()
-    map.draw_route(state.survey.runs[run].route, Pen {
-      ..pen,
-      style: Style { ..pen.style, reverse: true },
-    })
   }
 }
 

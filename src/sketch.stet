@@ -50,6 +50,7 @@ pub type Sketch {
   viewport: Viewport,
   frame: Frame,
   used_cells: Set<(Int, Int)>,  // by column and row, so that labels can keep clear of them
+  highlighted_cells: Set<(Int, Int)>,
   route_sides: Map<Square, List<Direction>>,  // so that routes that meet are drawn as a junction
 }
 
@@ -58,6 +59,7 @@ pub fn Sketch.new(viewport: Viewport) -> Sketch {
     viewport,
     frame: Frame.new((2 * viewport.width, viewport.height)),
     used_cells: Set(),
+    highlighted_cells: Set(),
     route_sides: Map(),
   }
 }
@@ -81,17 +83,36 @@ pub fn Sketch.draw_square(edit self, square: Square, sides: [Direction], pen: Pe
   if sides.has(:east) { @put(column + 1, row, pen.line.across(), pen.style) }
 }
 
+// Any route that's drawn afterward is in reverse where it overlaps this one.
+pub fn Sketch.highlight(edit self, route: [Square]) {
+  for i, square in route {
+    if not @viewport.shows(square) { continue }
+    (column, row) = @viewport.cell(square)
+    @highlighted_cells.add((column, row))
+    if sides_along(route, i).has(:east) { @highlighted_cells.add((column + 1, row)) }
+  }
+}
+
+// Returns the sides through which a route leaves the square at this position.
+fn sides_along(route: [Square], i: Size) -> List<Direction> {
+  neighbors = route[max(i - 1, 0)..min(i + 2, route.size)]
+  neighbors.filter_map(neighbor => route[i].direction_to(neighbor))
+}
+
+fn Sketch.put_route(edit self, column: Int, row: Int, text: Str, pen: Pen) {
+  @put(column, row, text, Style { ..pen.style, reverse: @highlighted_cells.has((column, row)) })
+}
+
 pub fn Sketch.draw_route(edit self, route: [Square], pen: Pen) {
   for i, square in route {
     if not @viewport.shows(square) { continue }
-    neighbors = route[max(i - 1, 0)..min(i + 2, route.size)]
-    own_sides = neighbors.filter_map(neighbor => square.direction_to(neighbor))
+    own_sides = sides_along(route, i)
     (column, row) = @viewport.cell(square)
-    if own_sides.has(:east) { @put(column + 1, row, pen.line.across(), pen.style) }
+    if own_sides.has(:east) { @put_route(column + 1, row, pen.line.across(), pen) }
 
     edit sides = @route_sides.get_or_insert(square, [])
     for side in own_sides { sides.push_unique(side) }
-    @put(column, row, "{pen.line.glyph(sides)}", pen.style)
+    @put_route(column, row, "{pen.line.glyph(sides)}", pen)
   }
 }
 

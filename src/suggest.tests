@@ -1,33 +1,6 @@
-import random
+import ./surveys { town }
 
 fn plan_of(current: Survey) -> Checks { Checks.of(current.planned_network()) }
-
-// A town of streets, with some markers, known heights and runs at random.
-fn town(seed: u64) -> Survey {
-  var rng = random.new(seed), made = Survey()
-  for x in 0..=6 {
-    for y in 0..=6 {
-      if x % 3 == 0 or y % 3 == 0 { made.add_road(Square { x, y }) }
-    }
-  }
-
-  var squares = made.roads.keys()
-  rng.shuffle(edit squares)
-  squares.truncate(2 + rng.below(6))
-  for i, square in squares {
-    made.add_marker(square, made.unused_name())
-    if i == 0 or rng.below(5) == 0 { made.fix_height(square, 1) }
-  }
-
-  for _ in 0..rng.below(10) {
-    rng.shuffle(edit squares)
-    made.add_run(
-      grid.route(made.roads, squares[0], squares[1]) else panic("the streets are joined")
-    )
-  }
-
-  made
-}
 
 fn tied_markers(plan: Checks) -> Int {
   List

@@ -1,0 +1,79 @@
+import random
+import extra/tui { Color }
+import ./driver { Driver }
+import ./grid { Square }
+import ./network { Height, Network }
+import ./networks
+import ./surveys
+
+test "a located run doesn't hide an unchecked one on the same road, even if it's selected" {
+  var planner = Driver(surveys.street(3, [0, 2], [(0, 1, none), (0, 2, none)]))
+  shared_road = Square { x: 1, y: 0 }
+  expect planner.map_styles()[shared_road].color == :red
+
+  _ = planner.press("\tj")
+  styles = planner.map_styles()
+  expect styles[shared_road] == Style { color: :red, reverse: true }
+  expect styles[Square { x: 3, y: 0 }] == Style { color: :green, reverse: true }
+}
+
+test "every run of a long group is drawn and counted as blamed" {
+  var planner = Driver(surveys.path_with_mistake(8), (100, 24))
+  expect planner.press(each("3", "4", "5") + "j").contains("× 8 blamed")
+  styles = planner.map_styles()
+  for run in 0..8 {
+    expect styles[Square { x: 2 * run + 1, y: 0 }].color == :magenta
+  }
+}
+
+// Unmeasured, located, caught, unchecked and blamed. Each covers those before it.
+const colors: List<Color> = [:blue, :green, :yellow, :red, :magenta]
+
+// This model doesn't look for loops. It takes runs away, and counts how many loops are left.
+fn color_by_model(net: Network, run: Size) -> Color {
+  if not net.links[run].is_used { return :blue }
+  all = networks.loop_count(net, [])
+  checked = List.filled_by(net.links.size, i => i).filter(i => networks.loop_count(net, [i]) < all)
+  if not checked.has(run) { return :red }
+  alike = checked.count(other => networks.loop_count(net, [run, other]) == all - 1)
+  if alike == 1 { :green } else { :yellow }
+}
+
+test "each road has the color of its most urgent run, on every page" (seed: u64) {
+  var current = surveys.town(seed), rng = random.new(seed)
+  for run in 0..current.runs.size {
+    rises: List<Height?> = [none, 0.5, 0, 0, 0, 0]
+    current.set_rise(run, rises[rng.below(rises.size)])
+  }
+
+  var planner = Driver(current)
+  for page in 1..=5 {
+    screen = planner.press("{page}")
+    (styles, state) = (planner.map_styles(), planner.state)
+    net = if page <= 2 { current.planned_network() } else { current.measured_network() }
+    expected = List.filled_by(
+      current.runs.size,
+      run => if page > 2 and state.results.verdict.blames(run) {
+        Color.magenta
+      } else {
+        color_by_model(net, run)
+      },
+    )
+
+    expect screen.contains(" {expected.count(color => color == :red)} unchecked ")
+    expect screen.contains(" {expected.count(color => color == :yellow)} caught ")
+    expect screen.contains(" {expected.count(color => color == :green)} located")
+
+    for square in current.roads {
+      is_suggested = state.selected_suggestion()?.route.has(square) else false
+      if current.markers.has(square) or square == state.cursor or is_suggested { continue }
+
+      here = List
+        .filled_by(current.runs.size, run => run)
+        .filter(run => current.runs[run].route.has(square))
+      on_top = here.map(run => expected[run]).max_by(color => colors.find(color) else 0)
+      expect styles[square].color == (on_top else :usual)
+      expect styles[square].reverse == here.any(run => state.highlighted_runs().has(run))
+    }
+  }
+}
