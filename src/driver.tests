@@ -35,6 +35,15 @@ pub fn Driver.row_after(edit self, keys: Str, text: Str) -> List<Text> {
   row.words().map(word => copy word)
 }
 
+// Types the keys, and returns the words of the panel, so that it doesn't matter where they wrap.
+pub fn Driver.panel_after(edit self, keys: Str) -> Text {
+  lines = @press(keys)
+    .lines()
+    .filter(line => line.contains("│"))
+    .map(line => line.split_text("│").last() else "")
+  lines.flat_map(line => line.words().map(word => copy word)).join(" ")
+}
+
 // Returns the style of each square that's on the map now.
 pub fn Driver.map_styles(edit self) -> Map<Square, Style> {
   lines = @frame().runs()

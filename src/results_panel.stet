@@ -149,6 +149,13 @@ pub fn height_cell(state: App, marker: Size, column: Size) {
 }
 
 pub fn height_details(state: App, marker: Size) {
+  if not state.results.verdict.findings.is_empty() {
+    ui.text(
+      "Blamed runs count in the adjustment until they're corrected or cleared.",
+      style: Look.blamed.style(),
+    )
+  }
+
   fit = state.results.fit
   ui.label(wording.marker_name(state.survey.value, marker), style: Style { bold: true })
   if fit.checks.net.known[marker] is not none {
@@ -164,12 +171,5 @@ pub fn height_details(state: App, marker: Size) {
   if steps.first_where(step => fit.checks.grade(step.run) is :unchecked) is some(step) {
     title = wording.run_title(state.survey.value, step.run)
     ui.text("It rests on {title}, which is unchecked.", style: Look.unchecked.style())
-  }
-
-  if not state.results.verdict.findings.is_empty() {
-    ui.text(
-      "Blamed runs count in the adjustment until they're corrected or cleared.",
-      style: Look.blamed.style(),
-    )
   }
 }

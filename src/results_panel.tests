@@ -1,0 +1,119 @@
+import ./driver { Driver }
+import ./network { Height }
+import ./surveys { street }
+
+// Repeats of one run of 1 km, from a known height to B.
+fn repeats(rises: [Height]) -> Driver { Driver(street(2, [0], rises.map(rise => (0, 1, rise)))) }
+
+// The limit of 1 km is 3.29 × 2 mm = 6.58 mm.
+test "a mismatch is flagged once it's over its limit, whichever its sign" {
+  cases: List<(Height, Text, Text)> = [
+    (0.0066, "! +6.6 6.6", "+6.6 mm, more than chance explains"),
+    (-0.0066, "! -6.6 6.6", "-6.6 mm, more than chance explains"),
+    (0.0065, "+6.5 6.6", "+6.5 mm, which chance explains"),
+    (-0.0065, "-6.5 6.6", "-6.5 mm, which chance explains"),
+  ]
+
+  (rise, row, details) = each(cases)
+  var planner = Driver(street(2, [0, 1], [(0, 1, rise)]))
+  panel = planner.panel_after("3")
+  expect panel.contains("A→B {row}")
+  expect panel.contains("Path between known heights, 1.0 km It's off by {details}.")
+}
+
+test "a loop's limit goes by the survey's accuracy, and its runs are listed" {
+  var planner = repeats([1, 1.01])
+  expect planner.panel_after("3").contains("A→B→A ! +10.0 9.3")
+  panel = planner.panel_after("c\x154\r")
+  expect panel.contains("A→B→A +10.0 18.6") and panel.contains("Loop, 2.0 km")
+  expect panel.contains("Runs #2 #1")
+}
+
+test "a blamed rise is called too high or too low" {
+  cases: List<(Height, Text)> = [(1.05, "high"), (0.95, "low")]
+  (rise, direction) = each(cases)
+  var planner = repeats([1, rise, 1])
+  panel = planner.panel_after("4")
+  expect panel.contains("#2 A→B 50.0")
+  expect panel.contains("The rise of #2 A→B is about 50.0 mm too {direction}.")
+}
+
+test "too high or too low goes by the way that the run was drawn" {
+  var planner = Driver(street(2, [0], [(0, 1, 1), (1, 0, -1.05), (0, 1, 1)]))
+  expect planner.panel_after("4").contains("The rise of #2 B→A is about 50.0 mm too low.")
+}
+
+test "a long group says how many runs it has, and how many aren't named" {
+  var planner = Driver(surveys.path_with_mistake(9))
+  panel = planner.panel_after("4")
+  expect panel.contains("1000.0 mm is in one of 9 runs that can't be told apart: #1 A→B,")
+  expect panel.contains("#6 F→G or 3 others.")
+}
+
+test "ten mistakes are listed, and the page says if there are more" {
+  count = each(1, 10, 11)
+  var planner = Driver(street(2, [0, 1], List.filled(count, (0, 1, 1))))
+  panel = planner.panel_after("4")
+  expect panel.count("A→B 1000.0") == min(count, 10)
+  expect panel.contains("There are more than these 10 mistakes.") == (count == 11)
+  expect panel.contains("each is less sure") == (count > 1)
+}
+
+test "with nothing blamed, it still warns of a loop that's over its limit" {
+  // The first two runs differ by more than 9.3 mm, but neither is far enough from the others.
+  is_over = each(true, false)
+  off: Height = if is_over { 0.0047 } else { 0.0046 }
+  var planner = repeats([off, -off, 0, 0, 0])
+  panel = planner.panel_after("4")
+  expect panel.starts_with("No run stands out as a mistake.")
+  expect panel.contains("But a loop is over its limit") == is_over
+}
+
+test "with nothing blamed, it says where a mistake could still hide" {
+  var planner = Driver(street(4, [0], [(0, 1, 0), (1, 2, 0), (2, 3, none), (0, 1, none)]))
+  expect planner.panel_after("4") == "No loop is measured yet, so no mistake could show."
+  expect planner.panel_after("1\x1b[6~\r0\r4")
+    == "No run stands out as a mistake. One could still hide in 1 unchecked run."
+}
+
+test "a height's standard error goes by the survey's accuracy" {
+  var planner = Driver(street(6, [0], [(0, 1, 1), (1, 4, 2)]))
+  expect planner.panel_after("5").contains("A 0.0000 fixed B 1.0000 2.0 C - D - E 3.0000 4.0 F -")
+  expect planner.panel_after("c\x150.7\r").contains("B 1.0000 0.7 C - D - E 3.0000 1.4 F -")
+}
+
+test "a height says whether it's fixed, missing or rests on an unchecked run" {
+  var planner = Driver(street(5, [0], [(0, 1, 1), (1, 2, 1), (1, 2, 1), (0, 3, 1), (0, 3, 1)]))
+  expect planner.panel_after("5")
+    .ends_with("A This height is fixed, and adjustment never changes it.")
+  expect planner.panel_after("\t\t").ends_with("It rests on #1 A→B, which is unchecked.")
+  expect planner.panel_after("\t").ends_with("D Adjusted, with one standard error.")
+  expect planner.panel_after("\t").ends_with("E No measured runs lead here from a known height.")
+}
+
+test "the heights warn that blamed runs still count, whichever marker is selected" {
+  third: Height = each(1, 1.06)
+  var planner = Driver(street(3, [0], [(0, 1, 1), (0, 1, 1), (0, 1, third)]))
+  panel = planner.panel_after("5" + "\t".repeat(each(0..3)))
+  expect panel.contains(if third == 1 { "B 1.0000" } else { "B 1.0200" })
+  expect panel.contains("Blamed runs count in the adjustment until they're corrected or cleared.")
+    == (third != 1)
+}
+
+test "a fixed height is shown as it was entered, however wrong the runs are" (
+  seed: u64,
+  fixed: Height,
+  rise: Height,
+) {
+  var current = surveys.town(seed)
+  current.fix_height(current.markers.key_at(0), fixed)
+  for run in 0..current.runs.size { current.set_rise(run, rise) }
+
+  var planner = Driver(current)
+  panel = planner.panel_after("5")
+  for _, marker in current.markers {
+    if marker.height is some(height) {
+      expect panel.contains("{marker.name} {height.text()} fixed")
+    }
+  }
+}
