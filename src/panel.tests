@@ -1,0 +1,66 @@
+import ./driver { Driver }
+import ./sample
+import ./surveys { street }
+
+// A→B is located, the two of B→C are caught, and C→D is unchecked.
+fn every_grade() -> Driver {
+  Driver(street(4, [0, 1], [(0, 1, 0), (1, 2, 0.25), (2, 1, -0.254), (2, 3, none)]))
+}
+
+test "each run is listed with its own grade and rise" {
+  var planner = every_grade()
+  expect planner.panel_after("").contains(
+    "#1 A→B located 0.0000 #2 B→C caught +0.2500 #3 C→B caught -0.2540 #4 C→D unchecked -"
+  )
+}
+
+test "a run's details give its correction, and what its grade means" {
+  var planner = every_grade()
+  expect planner.panel_after("").ends_with(
+    "Adjusted by 0.0 mm. A mistake over 6.6 mm would be caught, and a clear one would be traced to this run."
+  )
+  expect planner.panel_after("\t").ends_with(
+    "Adjusted by +2.0 mm. A mistake over 9.3 mm would be caught, but not told from one in #3 C→B."
+  )
+  expect planner.panel_after("\t\t").contains("#4 C→D, 1.0 km Any mistake here would slip through.")
+}
+
+test "a finer accuracy lowers a run's limit, and each blamed run says that it is" {
+  var planner = every_grade()
+  expect planner.panel_after("c\x150.5\r").contains("Adjusted by 0.0 mm. A mistake over 1.6 mm")
+  for _ in 0..2 {
+    expect planner.panel_after("\t").contains("Blamed for a mistake.")
+  }
+
+  expect not planner.panel_after("\t").contains("Blamed")
+}
+
+test "a trial names the whole group, and goes by the survey's accuracy" {
+  var planner = Driver(surveys.path_with_mistake(8))
+  expect planner.panel_after("t\r").ends_with("#6 F→G or 2 others.")
+  expect planner.panel_after("c\x1520\rt-80\r").ends_with(
+    "If #1 A→B were -80 mm off It would slip through. Heights would be wrong by up to 70 mm."
+  )
+}
+
+test "a suggestion's row and details say what it would do" {
+  var planner = Driver(street(5, [0], [(0, 1, none), (1, 2, none), (3, 4, none)]))
+  expect planner.panel_after("2").contains("C→D 1.0 km ties 2 A→B 1.0 km checks 1")
+  expect planner.panel_after("")
+    .ends_with("Enter adds C→D, 1.0 km It ties 2 markers to a known height.")
+  expect planner.panel_after("\t").ends_with("Enter adds A→B, 1.0 km It checks 1 unchecked run.")
+
+  planner = Driver(surveys.path_with_mistake(3))
+  expect planner.panel_after("2").contains("A→B 1.0 km locates 1")
+  expect planner.panel_after("")
+    .ends_with("It narrows the blame among 3 runs. It locates mistakes in 1 of them.")
+}
+
+test "Enter adds the selected suggestion, and no other" {
+  var planner = Driver(sample.town())
+  row = each(0..4)
+  _ = planner.press("2" + "\t".repeat(row))
+  promised = planner.state.suggestions[row].route
+  _ = planner.press("\r")
+  expect planner.state.survey.runs == sample.town().runs + [survey.Run { route: promised }]
+}
