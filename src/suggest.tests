@@ -1,4 +1,5 @@
-import ./surveys { town }
+import ./surveys { street, town }
+import ./wording
 
 fn plan_of(current: Survey) -> Checks { Checks.of(current.planned_network()) }
 
@@ -60,4 +61,77 @@ test "closing a short gap comes before repeating a run" {
   suggestions = best(current, plan_of(current))
   expect suggestions.map(suggestion => suggestion.gain.caught) == [3, 1, 1, 1]
   expect suggestions[0].route == grid.route(current.roads, corners[0], corners[3])
+}
+
+fn names_of_best(current: Survey) -> List<Text> {
+  best(current, plan_of(current)).map(suggestion => wording.route_name(current, suggestion.route))
+}
+
+// Adds the run to see what it does. Returns the kind of help, the most needed first, and how much
+// of it there is for each meter. Returns none if it doesn't help.
+fn worth(current: Survey, route: [Square]) -> (Int, F64)? {
+  var extended = copy current
+  extended.add_run(copy route)
+  (before, after) = (plan_of(current), plan_of(extended))
+  var caught = 0.0, bits = 0.0
+  for run in 0..current.runs.size {
+    (was, now) = (size_of_group(before, run), size_of_group(after, run))
+    if was > 0 { bits += (F64(was) / F64(now)).log2() } else if now > 0 { caught += 1.0 }
+  }
+
+  amounts = [F64(tied_markers(after) - tied_markers(before)), caught, bits]
+  kind = try amounts.find_where(amount => amount > 0.0)
+  (kind, amounts[kind] / F64(route.size - 1))
+}
+
+test "ties come first and then checks, and each kind goes by its gain for its length" (seed: u64) {
+  current = town(seed)
+  var worths = List<(Int, F64)>()
+  for suggestion in best(current, plan_of(current)) {
+    worths.push(worth(current, suggestion.route) else panic("a suggestion doesn't help"))
+  }
+
+  for i in 1..worths.size {
+    ((kind, gain), (next_kind, next_gain)) = (worths[i - 1], worths[i])
+    expect kind < next_kind or (kind == next_kind and gain >= next_gain - 1e-9)
+  }
+}
+
+test "a repeat that would help is suggested, by a way that's no longer" (seed: u64) {
+  current = town(seed)
+  routes = best(current, plan_of(current)).map(suggestion => suggestion.route)
+  for run in current.runs {
+    ends = Set.of([run.start(), run.end()])
+    lengths = routes
+      .filter(route => Set.of([route[0], route[route.size - 1]]) == ends)
+      .map(route => route.size)
+    expect lengths == if worth(current, run.route) is none { List<Int>() } else { [run.route.size] }
+  }
+}
+
+test "a long tie comes before a short check, and that before a short run that locates" {
+  // A to C is a caught path, C→D is unchecked, and H is a long way beyond D.
+  var current = street(8, [0, 2], [(0, 1, none), (1, 2, none), (2, 3, none)])
+  for x in [8, 10, 12] { current.remove_marker(Square { x, y: 0 }) }
+  expect names_of_best(current) == ["D→H", "C→D", "A→B", "B→C"]
+}
+
+test "a marker's six nearest neighbors are tried, and no more" {
+  // The markers are at the tips of a comb, so that no road between two of them passes a third.
+  var comb = Survey()
+  for x in 0..=16 { comb.add_road(Square { x, y: 0 }) }
+  for x in 0..=16 by 2 {
+    comb.add_road(Square { x, y: 1 })
+    comb.add_marker(Square { x, y: 1 }, comb.unused_name())
+  }
+
+  comb.fix_height(Square { x: 0, y: 1 }, 0)
+  expect names_of_best(comb) == ["A→B", "A→C", "A→D", "A→E", "A→F", "A→G"]
+}
+
+test "of many runs that would help, the best 20 are listed" {
+  // The last run is the only one that would tie a marker.
+  current = street(26, [0], List.filled_by(24, run => (run, run + 1, none)))
+  names = names_of_best(current)
+  expect names.size == 20 and names[0] == "Y→Z"
 }

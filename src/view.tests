@@ -1,6 +1,7 @@
 import ./driver { Driver }
 import ./grid { Square }
 import ./sample
+import ./suggest
 import ./survey { Survey }
 import ./survey_file
 
@@ -221,6 +222,9 @@ test "no keys crash it at any size, and what's shown is what a reload would show
   reloaded = App(survey_file.decode(survey_file.encode(state.survey.value)))
   expect reloaded.survey == state.survey
   expect reloaded.plan == state.plan and reloaded.results == state.results
+  if state.page is :suggest {
+    expect state.suggestions.value == suggest.best(reloaded.survey.value, reloaded.plan.checks)
+  }
 }
 
 test "a long name leaves room to type" {
