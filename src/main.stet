@@ -13,6 +13,9 @@ import ./survey { Survey }
 import ./survey_file { SurveyFile }
 import ./view
 
+// **My work isn't lost.** Only one function writes files, and it first looks at what it replaces.
+claim never uses files except [files.read, SurveyFile.save]
+
 // Plans and adjusts a network of survey runs, which is kept in FILE. Press ? in it for help.
 data Options {
   file: cli.File,
@@ -24,7 +27,8 @@ Options is cli.Cli { file as "FILE" }
 // How long the program has to finish after a signal such as SIGTERM.
 const time_to_stop = 5s
 
-const save_interval = 500ms
+// This leaves time to write, so that a change is on the disk within half a second.
+const save_interval = 400ms
 
 // Without Alt, Esc and a quick second key are read as two keys.
 const screen_options = ui.Options { uses_mouse: false, uses_alt: false }
@@ -38,6 +42,9 @@ type State { app: App, file: SurveyFile, saved_revision: Int? }
 fn State.is_saved(self) -> Bool { @saved_revision == @app.revision }
 
 fn State.save(edit self) {
+  // A save that failed is never taken for done.
+  claim if fails { @saved_revision == old @saved_revision }
+
   @file.save(@app.survey.value)
   @saved_revision = @app.revision
   @app.save_problem = none

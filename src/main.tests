@@ -1,4 +1,5 @@
 // These tests run the real main on a simulated machine.
+import tasks
 import extra/tui
 import server/scenarios {
   HostProcess, becomes_true, main_host, read_file, run_command, start_command, write_file,
@@ -46,6 +47,21 @@ test "changes are saved as they're made, so a kill doesn't lose them" with scena
   })
 }
 
+test "a change is saved within half a second, even while keys keep coming" with scenarios {
+  scenarios.run(main, autostart: false, () => {
+    process = start()
+    for (keys, markers) in [("dm\x1b", 1), ("u", 0), ("U", 1)] {
+      process.type_text(keys)
+      for _ in 0..10 {
+        _ = tasks.sleep(50ms)
+        process.type_text("l")
+      }
+
+      expect saved_markers() == markers
+    }
+  })
+}
+
 test "the last change is saved after Ctrl-C or a signal" with scenarios {
   scenarios.run(main, autostart: false, () => {
     first = start()
@@ -83,6 +99,44 @@ test "a save that fails is reported, and tried again" with scenarios {
     main_host().edit_disk(disk => disk.free_bytes = 1 << 20)
     press(process, "", "Height Survey Loops")
     expect saved_markers() == 1
+  })
+}
+
+test "work that can't be saved is printed whole, and the other version is kept" with scenarios {
+  scenarios.run(main, autostart: false, () => {
+    process = start("--sample town.json")
+    expect becomes_true(1s, () => saved_markers() == 12)
+    write_file("town.json", "someone else's")
+    press(process, "s\x15250\r", "NOT SAVED")
+    process.type_text("q")
+    expect process.wait_for_exit(2s) == 1 and read_file("town.json") == "someone else's"
+
+    var mine = sample.town()
+    mine.square_meters = 250
+    expect process.terminal_output().contains(survey_file.encode(mine))
+  })
+}
+
+test "just looking at a survey doesn't rewrite its file" with scenarios {
+  scenarios.run(main, autostart: false, () => {
+    by_hand = survey_file.encode(sample.town()).replace(",", ", ")
+    write_file("town.json", by_hand)
+    process = start()
+    press(process, "2345\t1t\r", "If #")
+    _ = tasks.sleep(1s)
+    process.type_text("q")
+    expect process.wait_for_exit(2s) == 0 and read_file("town.json") == by_hand
+  })
+}
+
+test "a file that can't be read isn't taken for a new one" with scenarios {
+  scenarios.run(main, autostart: false, () => {
+    write_file("town.json", "private")
+    main_host().edit_disk(disk => disk.denied.push("town.json"))
+    result = run_command(each("town.json", "--sample town.json"))
+    expect result.exit_code == 1 and result.stderr.contains("can't read the survey")
+    main_host().edit_disk(disk => disk.denied.clear())
+    expect read_file("town.json") == "private"
   })
 }
 

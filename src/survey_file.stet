@@ -87,6 +87,8 @@ pub fn open(take path: Path) -> (SurveyFile, Survey?) {
 
 // Fails with :changed if another program has changed the file.
 pub fn SurveyFile.save(edit self, current: Survey) {
+  claim never uses files except [io.update]
+
   bytes = (encode(current) + "\n").into_bytes()
   digest = sha256.sha256(bytes)
   @ours.push_unique(digest)

@@ -40,3 +40,39 @@ test "a failing disk leaves the old survey or a new one, and doesn't block the n
   Disk.restart(Sim.below(9))
   expect decode(Fs.files["town.json"]) == current
 }
+
+fn rescaled(meters: Distance) -> Survey {
+  var changed = decode(street) catch invalid { panic("{invalid.reason}") }
+  changed.square_meters = meters
+  changed
+}
+
+test "a file that someone else has changed is kept, even if it's back as it was"
+    with Fs, Disk, FileInfo, FileControl = FakeDisk.new() {
+  Fs.files["town.json"] = copy street.bytes
+  (opened, _) = open("town.json")
+  var file = opened
+  file.save(rescaled(60))
+
+  theirs = each(street, encode(rescaled(99)), "")
+  Fs.files["town.json"] = copy theirs.bytes
+  for _ in 0..2 {
+    expect file.save(rescaled(70)) fails io.Error { reason: :changed, .. }
+  }
+
+  expect Fs.files["town.json"] == theirs.bytes
+}
+
+test "a file that appears after the start is kept, and once it's gone the save goes through"
+    with Fs, Disk, FileInfo, FileControl = FakeDisk.new() {
+  (opened, found) = open("town.json")
+  var file = opened
+  Fs.files["town.json"] = copy street.bytes
+  expect found is none
+  expect file.save(rescaled(60)) fails io.Error { reason: :changed, .. }
+  expect Fs.files["town.json"] == street.bytes
+
+  io.remove("town.json")
+  file.save(rescaled(60))
+  expect decode(Fs.files["town.json"]) == rescaled(60)
+}
