@@ -1,3 +1,4 @@
+import random
 import ./network { Link }
 import ./networks
 
@@ -101,5 +102,31 @@ test "redundancies and variances agree with nudging each run" (seed: u64) {
   for marker, height in result.heights {
     if height is none { continue }
     expect is_close(result.variances.from_ground[net.node(marker)], variances[marker])
+  }
+}
+
+// This needs no model, so it can try networks that are too large and uneven for the textbook way.
+// The fit is the best one just if no free marker is pulled up or down by its runs' corrections.
+test "no marker of a large network could move and fit better" (seed: u64) {
+  var net = networks.arbitrary(seed, max_markers: 60, max_runs: 150), rng = random.new(seed)
+  for edit link in net.links { link.meters = Int(10).pow(rng.below(6)) * (1 + rng.below(9)) }
+
+  result = adjusted(net)
+  var pulls_mm = List.filled(net.known.size, 0.0), weights = List.filled(net.known.size, 0.0)
+  for run, link in net.links {
+    if not link.is_used { continue }
+    correction = result.corrections_mm[run]
+    for (marker, sign) in [(link.to, 1.0), (link.from, -1.0)] {
+      pulls_mm[marker] += sign * correction / F64(link.meters)
+      weights[marker] += 1.0 / F64(link.meters)
+    }
+
+    // The corrected rise is the difference of the heights, each of which is rounded to 0.1 mm.
+    (some(from), some(to)) = (result.heights[link.from], result.heights[link.to]) else continue
+    expect (F64((to - from - link.rise).units) / 10.0 - correction).abs() <= 0.100001
+  }
+
+  for marker, known in net.known {
+    if known is none { expect pulls_mm[marker].abs() <= 1e-6 * weights[marker] }
   }
 }

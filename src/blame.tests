@@ -42,13 +42,25 @@ test "two mistakes side by side each get their own size" {
     == [([0], 200.0), ([1], -50.0)]
 }
 
-test "a run that looked worst at first is cleared if other mistakes explain it" {
+test "a short run between two mistakes isn't blamed for them" {
   // Run 0 joins two markers that each have a wrong run and three right ones to the known height.
   spokes: List<(Size, Size)> = List.filled(4, (0, 1)) + List.filled(4, (0, 2))
   var net = networks.of(3, [0], [(1, 2)] + spokes)
   net.links[0].meters = 10
   (net.links[1].meters, net.links[5].meters) = (100, 100)
   expect blamed(net, [(1, 0.1), (5, -0.1)]).sorted() == [[1], [5]]
+}
+
+test "a run that looked worst at first is cleared if other mistakes explain it" {
+  // Run 0 joins two markers that each have two wrong runs and four right ones to the known height.
+  spokes: List<(Size, Size)> = List.filled(6, (0, 1)) + List.filled(6, (0, 2))
+  var net = networks.of(3, [0], [(1, 2)] + spokes)
+  net.links[0].meters = 10
+  mistakes: List<(Size, Height)> = [(1, 0.1), (2, 0.1), (7, -0.1), (8, -0.1)]
+  for (run, rise) in mistakes { net.links[run].rise = rise }
+
+  expect worst_failure(Fit.of(net), 2)?.run == 0
+  expect blamed(net, []).sorted() == [[1], [2], [7], [8]]
 }
 
 test "a long run only tells two short ones apart if the mistake is large" {
@@ -83,6 +95,17 @@ test "one large mistake blames just its group, and nothing if it's unchecked" (s
     }
 
     expect blamed(net, [(run, 10)]) == expected
+  }
+}
+
+test "any number of mistakes ends in a verdict that explains them, or says there are more" (
+  seed: u64,
+) {
+  fit = Fit.of(networks.arbitrary(seed))
+  verdict = Verdict.of(fit, 2)
+  expect verdict.findings.is_empty() == (worst_failure(fit, 2) is none)
+  if not verdict.has_more {
+    expect worst_failure(fit.without(verdict.findings.flat_map(finding => finding.runs)), 2) is none
   }
 }
 

@@ -14,16 +14,16 @@ pub fn of(markers: Size, fixed: [Size], runs: [(Size, Size)]) -> Network {
   }
 }
 
-// Returns a small network that may have repeated runs, unused runs, spurs and separate parts. Its
+// Returns a network that may have repeated runs, unused runs, spurs and separate parts. Its
 // heights and rises are unrelated to each other.
-pub fn arbitrary(seed: u64) -> Network {
+pub fn arbitrary(seed: u64, max_markers: Size = 8, max_runs: Size = 11) -> Network {
   var rng = random.new(seed), net = Network { known: [], links: [] }
-  markers = 2 + rng.below(7)
+  markers = 2 + rng.below(max_markers - 1)
   for _ in 0..markers {
     net.known.push(if rng.below(4) == 0 { some(Height.units(rng.below(2000))) } else { none })
   }
 
-  for _ in 0..rng.below(12) {
+  for _ in 0..rng.below(max_runs + 1) {
     from = rng.below(markers)
     net.links.push(Link {
       from,
