@@ -17,8 +17,8 @@ SIDE = 100
 PAGE_DOWN, CLEAR_LINE, REDRAW = "\x1b[6~", "\x15", "\x0c"
 
 
-def survey(places, pairs, fixed, mistakes):
-    """Markers are two squares apart. Every rise is exact, apart from the mistakes."""
+def survey(places, pairs, fixed, errors):
+    """Markers are two squares apart. Every rise is exact, apart from the errors that are given."""
     rng = random.Random(1)
     heights = {place: rng.randrange(100_000) / 1000 for place in places}
     markers = [
@@ -28,7 +28,7 @@ def survey(places, pairs, fixed, mistakes):
     runs = [
         {
             "route": [[2 * a[0], 2 * a[1]], [a[0] + b[0], a[1] + b[1]], [2 * b[0], 2 * b[1]]],
-            "rise": round(heights[b] - heights[a] + mistakes.get(i, 0), 4),
+            "rise": round(heights[b] - heights[a] + errors.get(i, 0), 4),
         }
         for i, (a, b) in enumerate(pairs)
     ]
@@ -84,6 +84,16 @@ session.press("2", "locates 2")
 session.press("4", "is about 250.0 mm")
 session.press("\r\r" + CLEAR_LINE + "\r5" + PAGE_DOWN, f"{heights[places[10]]:.4f}")
 assert "rise" not in session.quit()["runs"][1]
+
+# The same, with the ordinary errors of 200 m runs. Among so many, chance raises false alarms, and
+# looking into those is what takes the time. A real mistake still has to be listed first.
+rng = random.Random(3)
+errors = {i: rng.gauss(0, 0.002 * 0.2**0.5) for i in range(len(pairs))}
+saved, _ = survey(places, pairs, {0}, errors)
+session = Session("honest.json", saved)
+session.press("\t\r" + CLEAR_LINE + f"{saved['runs'][1]['rise'] + 0.05:.4f}\r", "Blamed for a mistake")
+session.press("4", "The rise of #2\xa0M1→M2 is about")
+session.quit()
 
 # The same, with a mistake in every run.
 rng = random.Random(2)
