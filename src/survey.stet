@@ -107,6 +107,13 @@ pub fn Survey.fix_height(edit self, square: Square, height: Height?) {
 
 // Removes the runs that end at the marker too.
 pub fn Survey.remove_marker(edit self, square: Square) {
+  // A run that only passes the marker is kept, with its measurement.
+  claim if succeeds {
+    @runs == (old @runs).filter(
+      run => run.route[0] != square and run.route[run.route.size - 1] != square
+    )
+  }
+
   if not @markers.has(square) { fail Refusal.no_marker }
   @runs.retain(run => run.start() != square and run.end() != square)
   @markers.retain((at, _) => at != square)
@@ -125,7 +132,12 @@ pub fn Survey.add_run(edit self, take route: List<Square>) {
   @runs.push(run)
 }
 
-pub fn Survey.remove_run(edit self, run: Size) { _ = @runs.remove(run) }
+pub fn Survey.remove_run(edit self, run: Size) {
+  claim @runs == (old @runs).without(run)
+
+  _ = @runs.remove(run)
+}
+
 pub fn Survey.set_rise(edit self, run: Size, rise: Height?) { @runs[run].rise = rise }
 pub fn Survey.set_meters(edit self, run: Size, meters: Distance?) { @runs[run].meters = meters }
 

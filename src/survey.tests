@@ -49,3 +49,18 @@ test "a run's length comes from the map unless it's given" {
   survey.set_meters(0, 431)
   expect survey.planned_network().links[0].meters == 431
 }
+
+test "removing a run or a marker leaves the other runs as they were, in order" {
+  var survey = street()
+  survey.add_marker(at(4), "C")
+  for rise in 1..=3 {
+    survey.add_run(List.filled_by(5, x => at(x)))
+    survey.set_rise(rise, Height.units(rise))
+  }
+
+  passing = copy survey.runs[1..]
+  var without_run = copy survey
+  without_run.remove_run(0)
+  survey.remove_marker(at(2))
+  expect without_run.runs == passing and survey.runs == passing
+}

@@ -1,11 +1,31 @@
 import sim
 import system { FakeDisk }
+import ./surveys
 
 const street = `{"square_meters":50,"accuracy":1.50,"roads":[[0,0],[1,0],[2,0]],`
   + `"markers":[{"name":"A","at":[0,0],"height":10.2500},{"name":"B","at":[2,0]}],`
   + `"runs":[{"route":[[0,0],[1,0],[2,0]],"rise":-0.0001,"meters":97}]}`
 
 test "a file is written as it was read" { expect encode(decode(street)) == street }
+
+test "whatever is entered is read back from the file" (
+  seed: u64,
+  heights: [Height?; 7],
+  measurements: [(Height?, Distance?); 9],
+  square_meters: Distance,
+  accuracy: Accuracy,
+) {
+  var entered = surveys.town(seed)
+  (entered.square_meters, entered.accuracy) = (square_meters, accuracy)
+  for i, square in entered.markers.keys() { entered.fix_height(square, heights[i]) }
+  for run in 0..entered.runs.size {
+    entered.set_rise(run, measurements[run].0)
+    entered.set_meters(run, measurements[run].1)
+  }
+
+  read_back = decode(encode(entered))
+  expect read_back == entered and read_back.markers.keys() == entered.markers.keys()
+}
 
 fn reason_after(from: Str, to: Str) -> Text {
   _ = decode(street.replace(from, to)) catch invalid { return invalid.reason }
