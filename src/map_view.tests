@@ -26,6 +26,18 @@ test "every run of a long group is drawn and counted as blamed" {
   }
 }
 
+test "a trial draws every run of a long group as blamed" {
+  var planner = Driver(surveys.path_with_mistake(8), (100, 24))
+  expect planner.press("jt\r").contains("▲×××●×××●×××●×××●×××●×××●×××●×××▲")
+}
+
+test "just the selected run is highlighted, from end to end" {
+  var planner = Driver(surveys.path_with_mistake(3))
+  _ = planner.press("\tj")
+  row = planner.frame().runs()[2].filter(run => run.style.reverse and run.text.contains("━"))
+  expect row.map(run => run.text) == ["━━━"]
+}
+
 // Unmeasured, located, caught, unchecked and blamed. Each covers those before it.
 const colors: List<Color> = [:blue, :green, :yellow, :red, :magenta]
 

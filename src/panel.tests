@@ -64,3 +64,24 @@ test "Enter adds the selected suggestion, and no other" {
   _ = planner.press("\r")
   expect planner.state.survey.runs == sample.town().runs + [survey.Run { route: promised }]
 }
+
+test "the list grades the whole plan, in color, before anything is measured" {
+  var planner = Driver(street(3, [0, 1], [(1, 2, none), (0, 1, none)]))
+  expect planner.panel_after("").contains("#1 B→C unchecked - #2 A→B located -")
+  expect planner.color_of("unchecked") == :red and planner.color_of("located") == :green
+}
+
+test "a command acts on the selected run, and no other" {
+  var planner = every_grade()
+  expect planner.panel_after("\t\t\tt\r")
+    .contains("If #4 C→D were 50 mm off It would slip through.")
+
+  // The selection stays, since the next run already has a rise.
+  _ = planner.press("\x1b[5~\tv\x153\rg750\r")
+  runs = planner.state.survey.runs
+  expect runs.map(run => run.rise) == [0, 3, -0.254, none]
+  expect runs.map(run => run.meters) == [none, 750, none, none]
+
+  _ = planner.press("x")
+  expect planner.state.survey.runs == runs[..1] + runs[2..]
+}

@@ -117,3 +117,39 @@ test "a fixed height is shown as it was entered, however wrong the runs are" (
     }
   }
 }
+
+// The path from A to C is 1 m off, and the run from D to E is 50 mm off.
+fn two_mistakes() -> Driver {
+  Driver(street(5, [0, 2, 3, 4], [(0, 1, 1), (1, 2, 0), (3, 4, -0.05)]))
+}
+
+test "each finding has its own row, details and runs, and Enter goes to its first run" {
+  var planner = two_mistakes()
+  panel = planner.panel_after("4")
+  expect panel.contains("#1 A→B or #2 B→C 1000.0 #3 D→E 50.0") and panel.contains("one of 2 runs")
+  expect planner.state.highlighted_runs() == [0, 1]
+
+  expect planner.panel_after("\t").contains("The rise of #3 D→E is about 50.0 mm too low.")
+  expect planner.press("\r\r").contains("Rise of #3 D→E in m")
+}
+
+test "each loop has its own row, details and runs" {
+  var planner = two_mistakes()
+  panel = planner.panel_after("3")
+  expect panel.contains("D→E ! -50.0 6.6 A→B→C ! +1000.0 9.3")
+  expect panel.ends_with("A→B→C Runs #1 #2") and planner.state.highlighted_runs() == [0, 1]
+  expect planner.panel_after("\x1b[Z").ends_with("D→E Runs #3")
+  expect planner.state.highlighted_runs() == [2]
+}
+
+test "the title warns of blame only while there is some" {
+  var planner = repeats([1, 1, 1.05])
+  expect planner.press("").contains("4 Blame!")
+  expect planner.press("4\r\r\x151\r").contains("4 Blame ")
+}
+
+test "Enter fixes the height of the selected marker, wherever the cursor is" {
+  var planner = repeats([1])
+  _ = planner.press("5\tjj\r7\r")
+  expect planner.state.survey.markers.values().map(marker => marker.height) == [0, 7]
+}

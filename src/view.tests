@@ -174,6 +174,13 @@ test "a suggestion is drawn on the map, and Enter adds it" {
   expect planner.press("\r".repeat(12)).contains("No short run")
 }
 
+test "a run that goes the long way round is repeated by the short way" {
+  var planner = Driver()
+  expect planner.row_after("dmLmJHK\x1brJ\rLK\r\x1b2", "checks")
+    == ["A→B", "500", "m", "checks", "1"]
+  expect planner.state.plan.checks.net.links[0].meters == 1500
+}
+
 test "a trial shows whether a mistake would slip through, be caught or be located" {
   var planner = Driver()
   _ = planner.press(measured_ring)
