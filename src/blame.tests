@@ -26,6 +26,12 @@ test "a located mistake comes with its size and sign" {
   expect finding.runs == [1] and (finding.mistake_mm + 50.0).abs() < 1e-9
 }
 
+test "one of three equal runs is located as soon as its mistake shows" {
+  // Against the mean of the other two, the tolerance is 3.29 × 2 mm × √1.5 = 8.06 mm.
+  expect blamed(repeated(3), [(1, 0.008)]).is_empty()
+  expect blamed(repeated(3), [(1, 0.0081)]) == [[1]]
+}
+
 test "measurements that point equally to two runs blame both" {
   expect blamed(repeated(3), [(0, -0.006), (2, 0.006)]) == [[0, 2]]
 }
@@ -61,6 +67,11 @@ test "a run that looked worst at first is cleared if other mistakes explain it" 
 
   expect worst_failure(Fit.of(net), 2)?.run == 0
   expect blamed(net, []).sorted() == [[1], [2], [7], [8]]
+
+  // A larger mistake is found before run 0 is cleared, and is then sized again with its help. That
+  // lowers its marker by 4/7 of run 0's rise.
+  first = verdict_on(net, [(0, 0.0035), (3, 5)]).findings[0]
+  expect first.runs == [3] and first.mistake_mm.round() == 5002.0
 }
 
 test "a long run only tells two short ones apart if the mistake is large" {
@@ -80,6 +91,9 @@ test "the search says so when it stops short" {
   net = networks.of(2, [0, 1], List.filled(count, (0, 1)))
   verdict = verdict_on(net, List.filled_by(count, run => (run, 1)))
   expect verdict.findings.size == max_findings and verdict.has_more == (count > max_findings)
+
+  // A mistake that's left over isn't taken for a rival of those that are listed.
+  expect verdict.findings.all(finding => finding.runs.size == 1)
 }
 
 test "one large mistake blames just its group, and nothing if it's unchecked" (seed: u64) {

@@ -1,3 +1,4 @@
+import ./network { Height }
 import ./surveys { street, town }
 import ./wording
 
@@ -134,4 +135,16 @@ test "of many runs that would help, the best 20 are listed" {
   current = street(26, [0], List.filled_by(24, run => (run, run + 1, none)))
   names = names_of_best(current)
   expect names.size == 20 and names[0] == "Y→Z"
+}
+
+test "taking one run out of a large group counts for less than its size" {
+  // A repeat in the group of eight is three times as long as one in the pair, and it takes away
+  // 4.3 bits of doubt against 2.
+  long_runs: List<(Size, Size, Height?)> = List.filled_by(8, i => (3 * i, 3 * i + 3, none))
+  var current = street(27, [0, 24, 26], long_runs + [(24, 25, none), (25, 26, none)])
+  for marker in 0..24 {
+    if marker % 3 != 0 { current.remove_marker(Square { x: 2 * marker, y: 0 }) }
+  }
+
+  expect names_of_best(current)[..3] == ["Y→Z", "Z→AA", "A→D"]
 }
