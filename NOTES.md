@@ -7,6 +7,9 @@
   grid of squares.
 - **Should a blamed run be left out of the adjustment?** It stays in until the user corrects or
   clears it, since the blame may cover several runs. The page of heights warns of that.
+- **Should the limit for a mistake grow with the network?** It's the same at any size, so 19,800
+  good runs fill the page of blame with false alarms, and each rise then takes seconds. A higher
+  limit would end both, but would let larger mistakes through.
 
 ## Rules that must always hold
 1. A run that belongs to no loop, and to no path between known heights, is marked unchecked. No
@@ -29,6 +32,8 @@
   40,000 km. Anything else is refused, and never rounded.
 - Where runs share a road, the map shows the most urgent: blamed, then unchecked, caught, located and
   unmeasured. Selecting a run highlights its road, and doesn't change that.
+- Markers are drawn over runs, so a run to a marker on the very next square north or south shows
+  only in the list and the legend.
 - Pages 1 and 2 grade the whole plan. The others go by the measured runs alone.
 - A marker has no height unless measured runs connect it to a known one.
 - The loops that are listed are an independent set of small ones. Every other is a combination of them.
@@ -41,5 +46,5 @@
   road. Those that tie markers to a known height come first, then those that check unchecked runs,
   and then the rest. Within each kind, they're ordered by gain for their length.
 - Undo goes back 100 changes, and a stroke of road counts as one.
-- A change is saved within half a second. If the survey still can't be saved at the end, it's printed
-  as JSON, and the program exits with 1.
+- A change is saved within half a second of being shown. If the survey still can't be saved at the
+  end, it's printed as JSON, and the program exits with 1.

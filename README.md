@@ -32,28 +32,59 @@ Move with the arrows or `hjkl`. Press `?` for all of the keys, `u` to undo and `
 In the sample, press `4` to see that B→E is about 49 mm too high. Press Enter twice, then Ctrl-U,
 type `-5.2651` and press Enter, and the blame clears.
 
+## Large surveys
+These times are for square grids whose rises have ordinary random errors of the stated accuracy, and
+no mistake at all. The screen waits while it works.
+
+| Markers | Runs | Opening it, or entering one rise | Runs blamed by chance |
+|-|-|-|-|
+| 1,024 | 1,984 | about 0.1 s | 0 to 5 |
+| 10,000 | 19,800 | 5 to 10 s | over 10, and it says that there are more |
+
+Chance raises about one false alarm in a thousand runs, and looking into those is what takes the
+time. With exact rises, the larger grid takes about a second. A mistake that's well over its limit is
+still listed first.
+
 ## What's proved
-- A run is graded unchecked unless it's in a loop or on a path between known heights. This rests on
-  each loop that's found being closed, which is checked on every call. That the search misses no
-  loop is only tested.
-- Measured runs that are in the same loops are blamed together, and an unchecked run is never
-  blamed. That the right runs are blamed is only tested.
-- Adjustment returns every fixed height exactly as it was entered.
+A loop here includes a path between known heights.
+
+- What's graded and adjusted is the survey as it is now: its own fixed markers, runs, ends, lengths
+  and rises, after any change, undo or redo.
+- A run is graded unchecked if it's in no loop, and only then. Any other is located if loops tell it
+  from every other run, and caught if they don't.
+- Measured runs that no loop tells apart are blamed together, and an unchecked or unmeasured run is
+  never blamed. That the right runs are blamed is only tested.
+- The map and its legend are given that grade or blame for each run. Drawing them is only tested,
+  and so are the lists beside the map, and the blame that a trial adds to it.
+- Adjustment returns every fixed height exactly as it was entered. Printing it is only tested.
 - Every run follows roads from one marker to another, even in a file that was edited by hand.
+- Removing a run or a marker leaves the runs that remain as they were, and removes no others than
+  that run, or those that end at the marker.
+- Every change raises the count that saving goes by, a save that fails isn't counted as done, and
+  nothing but the save writes a file. What a save does is only tested.
+
+The search for loops isn't proved. Its answer is checked on every call: each loop has to close, and
+together they have to account for every run. The proofs about grades and blame rest on that check,
+so a fault in the search would be a panic, and not a wrong grade. Nothing proves that the program
+never panics.
 
 ## What's only tested
-- Grades, adjusted heights and their standard errors, against slow models on random networks.
-- That each suggestion does what it says, by adding it.
-- The screen and the keys, including that they show the results above.
-- Saving, with a failing disk, a kill and two copies running at once.
-- Surveys of 10,000 markers and 19,800 runs. At that size a change to the runs takes under a
-  second, or several seconds if there are many mistakes.
+- That the search for loops passes its check, on random networks and large ones.
+- Adjusted heights and their standard errors, against slow models on small random networks, and that
+  no marker of a larger one could move and fit better.
+- Which runs are blamed, each mistake's size and sign, and each loop's mismatch and limit.
+- That each suggestion does what it says, by adding it, and which are listed in what order.
+- The color of every road on every page, against a model, and what each page says.
+- The keys, and undo.
+- Saving, with a failing disk, a kill, two copies at once, and a file that's unreadable or that
+  someone else has changed.
+- Surveys of 10,000 markers, with exact rises, ordinary errors and a mistake in every run.
 
 ## The code
 | In src/ | What it has |
 |-|-|
 | grid, survey, survey_file, sample | Roads, markers and runs, and their file |
-| network, paths, loops, checks | The loops, and each run's grade |
+| network, paths, loops, completeness, checks | The loops, and each run's grade |
 | solver, adjustment, blame | Least squares, and the search for mistakes |
 | suggest, trial | Runs to add, and mistakes to try |
 | app, selection, questions, keys | The state of the interface, and its keys |
