@@ -13,7 +13,6 @@ fn check_complete(net: Network, forest: Forest, all: [Loop]) {
 
   var is_covered = List.filled(net.links.size, false)
   for node in 0..net.node_count() {
-    invariant is_covered.size == net.links.size
     invariant every run in 0..is_covered.size {
       if is_covered[run] { keeps_sides(net, forest, all, run) }
     }
@@ -29,7 +28,6 @@ fn check_complete(net: Network, forest: Forest, all: [Loop]) {
   }
 
   for found in all {
-    invariant is_covered.size == net.links.size
     invariant every run in 0..is_covered.size {
       if is_covered[run] { keeps_sides(net, forest, all, run) }
     }
@@ -160,6 +158,7 @@ proof fn both_or_neither(net: Network, forest: Forest, all: [Loop], a: Int, b: I
 
   claim passes(around, a) == passes(around, b)
 
+  // A closed loop only walks runs that are used, so all of them fit the sides.
   prove every i in 0..around.steps.size { keeps_sides(net, forest, all, around.steps[i].run) }
 
   if around.steps.size > 0 { round_the_loop(net, forest, a, b, around, 0) }
@@ -193,6 +192,7 @@ proof fn complete_by_sides(net: Network, forest: Forest, all: [Loop]) {
     alike_by_sides(net, forest, all, a, -1)
   }
 
+  // Two runs that the found loops don't tell apart are alike in every loop.
   prove every a: Int {
     every b: Int { are_alike(net, a, b) == are_in_same_loops(all, a, b) }
   } by {
