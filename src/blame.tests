@@ -42,6 +42,19 @@ test "when three runs all disagree, any two could be the wrong ones" {
   expect Set.of(findings[0] + findings[1]) == Set.of([0, 1, 2])
 }
 
+test "when half of the repeats disagree with the other half, all of them are blamed" {
+  half = each(2, 3)
+  findings = blamed(repeated(2 * half), List.filled_by(half, run => (run, 0.05)))
+  expect findings.size == half and Set.of(findings.flat_map(runs => runs)).size == 2 * half
+}
+
+test "a line that's leveled there and back doesn't say which section is wrong both ways" {
+  line = networks.of(4, [0, 3], [(0, 1), (1, 0), (1, 2), (2, 1), (2, 3), (3, 2)])
+  there = each(0, 2, 4)
+  findings = blamed(line, [(there, 0.05), (there + 1, -0.051)])
+  expect findings.size == 2 and Set.of(findings.flat_map(runs => runs)).size == 6
+}
+
 test "two mistakes side by side each get their own size" {
   findings = verdict_on(repeated(4), [(0, 0.2), (1, -0.05)]).findings
   expect findings.map(finding => (finding.runs, finding.mistake_mm.round()))
