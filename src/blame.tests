@@ -109,10 +109,14 @@ test "the search says so when it stops short" {
   expect verdict.findings.all(finding => finding.runs.size == 1)
 }
 
-test "one large mistake blames just its group, and nothing if it's unchecked" (seed: u64) {
-  var net = networks.arbitrary(seed)
+fn leveled(take net: Network) -> Network {
   for edit link in net.links { link.rise = 0 }
   net.known = net.known.map(known => known.map(_ => Height.units(0)))
+  net
+}
+
+test "one large mistake blames just its group, and nothing if it's unchecked" (seed: u64) {
+  net = leveled(networks.arbitrary(seed))
   checked = Checks.of(net)
   for run, group in checked.group_of {
     expected: List<List<Size>> = if group is some(first) {
@@ -122,6 +126,43 @@ test "one large mistake blames just its group, and nothing if it's unchecked" (s
     }
 
     expect blamed(net, [(run, 10)]) == expected
+  }
+}
+
+// Whether every loop closes exactly without these runs.
+fn is_explained_by(take net: Network, runs: [Int]) -> Bool {
+  for run in runs { net.links[run].is_used = false }
+  Checks.of(net).loops.all(around => adjustment.mismatch(net, around) == 0)
+}
+
+// This model tries every set of runs, the smallest first.
+fn smallest_explanations(net: Network) -> List<List<Int>> {
+  var sets: List<List<Int>> = [[]]
+  while not sets.any(runs => is_explained_by(net, runs)) {
+    sets =
+      sets.flat_map(runs => List.filled_by(runs.first() else net.links.size, run => [run] + runs))
+  }
+
+  sets.filter(runs => is_explained_by(net, runs))
+}
+
+test "two large mistakes blame every run of every smallest explanation" (seed: u64) {
+  var net = leveled(networks.arbitrary(seed, max_markers: 5)), rng = random.new(~seed)
+  if net.links.is_empty() { return }
+  rises: List<Height> = [10, -10, 10, -10, 17, -20]
+  for _ in 0..2 {
+    net.links[rng.below(net.links.size)].rise = rises[rng.below(rises.size)]
+  }
+
+  (findings, explanations) = (blamed(net, []), smallest_explanations(net))
+  for run in 0..net.links.size {
+    is_blamed = findings.any(runs => runs.has(run))
+    if explanations.any(runs => runs.has(run)) {
+      expect is_blamed
+    } else if findings.size == explanations[0].size {
+      // The search doesn't always find the fewest mistakes, but when it does it blames no others.
+      expect not is_blamed
+    }
   }
 }
 
