@@ -2,7 +2,15 @@
 
 ## Open questions
 - **Can a known height be the mistake?** The spec only speaks of runs, so known heights are trusted.
-  A wrong one shows up as a mistake in the runs beside it.
+  A wrong one shows up as equal mistakes in runs between it and the other known heights, which
+  needn't be the runs beside it. The page of blame could name it as a suspect too, but doesn't.
+- **How hard should it search when there are several mistakes?** Trying every set of runs is too
+  slow, so it takes the worst mismatch first, and then looks for other places for one mistake, or for
+  several of one size. Now and then it lists more mistakes than it needs. With three or more close
+  together, it can, rarely, leave out a run that could be at fault. The page says that it's less sure.
+- **Should a loop that's over its limit blame its runs, when none of them stands out?** It doesn't.
+  So a line of twenty 1 km sections, each leveled twice, can miss its known height by 90 mm with
+  nothing blamed. Pages 3 and 4 say that a loop is over its limit, but the title and page 5 don't.
 - **Where does the map come from?** The spec names no source, so the planner draws the roads, on a
   grid of squares.
 - **Should a blamed run be left out of the adjustment?** It stays in until the user corrects or
@@ -41,6 +49,9 @@
   tests. So a network with thousands of runs will raise a few false alarms.
 - The grades suppose one mistake at a time. A small mistake in a located run may still be blamed on
   several, if they explain it almost equally well.
+- Mistakes of one size are also blamed on any other runs that could take their place together, as
+  when two of four repeats disagree with the other two. Sizes are the same if chance explains their
+  difference.
 - At most 10 mistakes are listed, and the page says if there are more.
 - Up to 20 runs are suggested, each a repeat or a run to one of a marker's six nearest neighbors by
   road. Those that tie markers to a known height come first, then those that check unchecked runs,

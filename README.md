@@ -53,7 +53,8 @@ A loop here includes a path between known heights.
 - A run is graded unchecked if it's in no loop, and only then. Any other is located if loops tell it
   from every other run, and caught if they don't.
 - Measured runs that no loop tells apart are blamed together, and an unchecked or unmeasured run is
-  never blamed. That the right runs are blamed is only tested.
+  never blamed. That the right runs are blamed, or any at all, is only tested. So is the blame when
+  several mistakes could as well be in another set of runs.
 - The map and its legend are given that grade or blame for each run. Drawing them is only tested,
   and so are the lists beside the map, and the blame that a trial adds to it.
 - Adjustment returns every fixed height exactly as it was entered. Printing it is only tested.
@@ -72,7 +73,8 @@ never panics.
 - That the search for loops passes its check, on random networks and large ones.
 - Adjusted heights and their standard errors, against slow models on small random networks, and that
   no marker of a larger one could move and fit better.
-- Which runs are blamed, each mistake's size and sign, and each loop's mismatch and limit.
+- Which runs are blamed, each mistake's size and sign, and each loop's mismatch and limit. The blame
+  for two mistakes is compared with every possible explanation, and for more it's tried on examples.
 - That each suggestion does what it says, by adding it, and which are listed in what order.
 - The color of every road on every page, against a model, and what each page says.
 - The keys, and undo.
@@ -85,7 +87,7 @@ never panics.
 |-|-|
 | grid, survey, survey_file, sample | Roads, markers and runs, and their file |
 | network, paths, loops, completeness, checks | The loops, and each run's grade |
-| solver, adjustment, blame | Least squares, and the search for mistakes |
+| solver, adjustment, blame, rivals | Least squares, and the search for mistakes |
 | suggest, trial | Runs to add, and mistakes to try |
 | app, selection, questions, keys | The state of the interface, and its keys |
 | view, map_view, sketch, looks, panel, results_panel, help, wording | The screen |

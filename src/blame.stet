@@ -4,7 +4,8 @@
 import ./adjustment { Adjustment, keeps_fixed_heights }
 import ./checks { Checks }
 import ./loops { are_alike }
-import ./network { Network }
+import ./network { Network, Step }
+import ./rivals { Doubt }
 import ./survey { Accuracy }
 
 // Chance exceeds this many standard errors once in a thousand times.
@@ -96,6 +97,31 @@ spec fn is_fair(checked: Checks, runs: [Size]) -> Bool {
   }
 }
 
+// A run that's set aside, walked the way that makes it too high. Any one of `suspects` could take
+// its place, with the other mistakes left where they are.
+data Mistake { step: Step, tested: GroupTest, suspects: List<Size> }
+
+// Whether chance explains the difference in their sizes.
+fn Mistake.has_size_of(self, other: Mistake, accuracy: Accuracy) -> Bool {
+  difference_mm = @tested.mistake_mm.abs() - other.tested.mistake_mm.abs()
+  difference_mm.abs() <= tolerance_mm(accuracy, @tested.loop_meters + other.tested.loop_meters)
+}
+
+// Returns the sets of mistakes to look for rivals of: any two of one size, and all of one size.
+fn equal_sets(mistakes: [Mistake], accuracy: Accuracy) -> List<List<Step>> {
+  var sets = List<List<Step>>()
+  for i, mistake in mistakes {
+    for earlier in mistakes[..i] {
+      if earlier.has_size_of(mistake, accuracy) { sets.push([earlier.step, mistake.step]) }
+    }
+
+    equal = mistakes.filter(other => other.has_size_of(mistake, accuracy))
+    if equal.size > 2 { sets.push_unique(equal.map(other => other.step)) }
+  }
+
+  sets
+}
+
 pub fn Verdict.of(all: Fit, accuracy: Accuracy) -> Verdict {
   // **Together.** Runs whose errors can't be told apart are blamed together.
   claim every finding in result.findings { is_fair(all.checks, finding.runs) }
@@ -108,20 +134,35 @@ pub fn Verdict.of(all: Fit, accuracy: Accuracy) -> Verdict {
 
   // Each one is now judged with all of the others set aside. That can merge its group with others,
   // as when two of three runs are wrong and nothing says which two. It never splits a group.
-  var findings = List<Finding>()
-  while set_aside.get(findings.size) is some(run) {
+  var mistakes = List<Mistake>()
+  while set_aside.get(mistakes.size) is some(run) {
     others = set_aside.filter(other => other != run)
     alone = all.without(others)
     tested = alone.test_of(run) else panic("each run was still checked when it was set aside")
     if tested.is_failed(accuracy) {
-      runs = suspects(alone, rest, tested, accuracy)
-      groups = Set.of(runs.filter_map(suspect => all.checks.group_of[suspect]))
-      findings.push(Finding { runs: all.checks.runs_in(groups), mistake_mm: tested.mistake_mm })
+      step = Step { run, is_forward: alone.adjusted.corrections_mm[run] < 0.0 }
+      mistakes.push(Mistake { step, tested, suspects: suspects(alone, rest, tested, accuracy) })
     } else {
       // The others explain it, so it's cleared, and they're judged again.
       (set_aside, rest) = (others, alone)
-      findings.clear()
+      mistakes.clear()
     }
+  }
+
+  // Mistakes of one size may also move together, to runs where none of them could move alone.
+  doubts = equal_sets(mistakes, accuracy).map(equal => Doubt.of(all.checks, equal, set_aside))
+  var findings = List<Finding>()
+  for mistake in mistakes {
+    var runs = copy mistake.suspects
+    for doubt in doubts {
+      if doubt.mistakes.has(mistake.step.run) { runs.extend(doubt.rivals) }
+    }
+
+    groups = Set.of(runs.filter_map(suspect => all.checks.group_of[suspect]))
+    findings.push(Finding {
+      runs: all.checks.runs_in(groups),
+      mistake_mm: mistake.tested.mistake_mm,
+    })
   }
 
   Verdict { findings, has_more: worst_failure(rest, accuracy) is not none }

@@ -55,6 +55,27 @@ test "a line that's leveled there and back doesn't say which section is wrong bo
   expect findings.size == 2 and Set.of(findings.flat_map(runs => runs)).size == 6
 }
 
+test "two equal mistakes have rivals, even beside a third" {
+  findings = blamed(repeated(5), [(0, 0.1), (1, 0.1), (2, each(-0.1, 0.3))])
+  expect findings.size == 3 and findings.has([2])
+  expect Set.of(findings.flat_map(runs => runs)).size == 5
+}
+
+test "equal mistakes have no rivals if more runs are against them" {
+  expect blamed(repeated(5), [(0, 0.05), (1, 0.05)]).sorted() == [[0], [1]]
+}
+
+test "sizes count as equal as long as chance explains their difference" {
+  // Each is sized against the other two runs, so the tolerance is 3.29 × 2 mm × √3 = 11.4 mm.
+  expect blamed(repeated(4), [(0, 0.1), (1, 0.111)]).sorted() == [[0, 2, 3], [1, 2, 3]]
+  expect blamed(repeated(4), [(0, 0.1), (1, 0.112)]).sorted() == [[0], [1]]
+}
+
+test "a mistake of the same size in another place doesn't share their rivals" {
+  net = networks.of(3, [0], [(0, 1), (0, 1), (0, 1), (0, 1), (0, 2), (0, 2)])
+  expect blamed(net, [(0, 0.05), (1, 0.05), (4, 0.05)]).has([4, 5])
+}
+
 test "two mistakes side by side each get their own size" {
   findings = verdict_on(repeated(4), [(0, 0.2), (1, -0.05)]).findings
   expect findings.map(finding => (finding.runs, finding.mistake_mm.round()))

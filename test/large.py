@@ -110,3 +110,11 @@ session.press("2", "locates 1")
 session.press("3", "5000.0")
 session.press("4", f"{len(places) - 1} blamed")
 session.quit()
+
+# The same, leveled twice, with one section wrong both times. Nothing says which. The mistake is
+# spread over all the sections, so it has to be about 21 m before any run is over its limit.
+sections = list(zip(places, places[1:]))
+saved, _ = survey(places, 2 * sections, {0, len(places) - 1}, {7: 50, len(sections) + 7: 50})
+session = Session("twice.json", saved)
+session.press("4", f"{2 * len(sections)} blamed")
+session.quit()
