@@ -17,6 +17,20 @@ test "a located run doesn't hide an unchecked one on the same road, even if it's
   expect styles[Square { x: 3, y: 0 }] == Style { color: :green, reverse: true }
 }
 
+test "an unchecked run shows, even if its markers and the cursor cover it" {
+  var planner = Driver()
+  _ = planner.press(each("dmjm\x1brk\r\x1b", "dmjjm\x1brkk\r\x1b\t"))
+  expect planner.map_styles().any((_, style) => style.color == :red)
+}
+
+test "a suggestion to repeat an unchecked run highlights it, and doesn't hide it" {
+  var planner = Driver(surveys.street(3, [0], [(0, 1, none), (1, 2, none)]))
+  expect planner.panel_after("2j").contains("Enter adds A→B")
+  styles = planner.map_styles()
+  expect styles[Square { x: 1, y: 0 }] == Style { color: :red, reverse: true }
+  expect styles[Square { x: 3, y: 0 }] == Style { color: :red }
+}
+
 test "every run of a long group is drawn and counted as blamed" {
   var planner = Driver(surveys.path_with_mistake(8), (100, 24))
   expect planner.press(each("3", "4", "5") + "j").contains("× 8 blamed")
