@@ -4,6 +4,7 @@ import ./driver { Driver }
 import ./grid { Square }
 import ./network { Height, Network }
 import ./networks
+import ./survey { Survey }
 import ./surveys
 
 test "a located run doesn't hide an unchecked one on the same road, even if it's selected" {
@@ -65,13 +66,15 @@ fn color_by_model(net: Network, run: Size) -> Color {
   if alike == 1 { :green } else { :yellow }
 }
 
-test "each road has the color of its most urgent run, on every page" (seed: u64) {
-  var current = surveys.town(seed), rng = random.new(seed)
-  for run in 0..current.runs.size {
-    rises: List<Height?> = [none, 0.5, 0, 0, 0, 0]
-    current.set_rise(run, rises[rng.below(rises.size)])
-  }
+fn measured_town(seed: u64) -> Survey {
+  var made = surveys.town(seed), rng = random.new(seed)
+  rises: List<Height?> = [none, 0.5, 0, 0, 0, 0]
+  for run in 0..made.runs.size { made.set_rise(run, rises[rng.below(rises.size)]) }
+  made
+}
 
+test "each road has the color of its most urgent run, on every page" (seed: u64) {
+  current = measured_town(seed)
   var planner = Driver(current)
   for page in 1..=5 {
     screen = planner.press("{page}")
@@ -100,6 +103,21 @@ test "each road has the color of its most urgent run, on every page" (seed: u64)
       on_top = here.map(run => expected[run]).max_by(color => colors.find(color) else 0)
       expect styles[square].color == (on_top else :usual)
       expect styles[square].reverse == here.any(run => state.highlighted_runs().has(run))
+    }
+  }
+}
+
+test "every run shows on the map, unless more urgent ones cover it" (seed: u64) {
+  current = measured_town(seed)
+
+  // The last keys begin a run at the first marker, and draw it around the town.
+  var planner = Driver(current)
+  for keys in ["1", "\t", "2", "\t", "3", "4", "5\x1b[5~r", "ll", "jj", "H", "K"] {
+    _ = planner.press(keys)
+    styles = planner.map_styles()
+    for run, look in looks.on_page(planner.state) {
+      urgent_enough = colors[(colors.find(look.color) else panic("each look has a color"))..]
+      expect current.runs[run].route.any(square => urgent_enough.has(styles[square].color))
     }
   }
 }
