@@ -39,9 +39,10 @@
 - Heights and rises have at most four decimals and are within 100 km of zero. A length is 1 m to
   40,000 km. Anything else is refused, and never rounded.
 - Where runs share a road, the map shows the most urgent: blamed, then unchecked, caught, located and
-  unmeasured. Selecting a run highlights its road, and doesn't change that.
-- Markers are drawn over runs, so a run to a marker on the very next square north or south shows
-  only in the list and the legend.
+  unmeasured. A run that's selected, suggested or being drawn highlights its road, and doesn't
+  change that.
+- Markers and the cursor are drawn over runs. If they cover the whole of a run, they take its color.
+  On a screen without color, such a run shows only in the list and the legend.
 - Pages 1 and 2 grade the whole plan. The others go by the measured runs alone.
 - A marker has no height unless measured runs connect it to a known one.
 - The loops that are listed are an independent set of small ones. Every other is a combination of them.

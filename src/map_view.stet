@@ -1,7 +1,7 @@
 // Paints the map.
 import extra/tui { Frame, Style }
 import ./app { App }
-import ./grid { Direction }
+import ./grid { Direction, Square }
 import ./looks { Look }
 import ./sketch { Pen, Sketch }
 import ./survey { Marker }
@@ -18,15 +18,13 @@ pub fn paint(edit frame: Frame, state: App) {
     map.draw_square(square, sides, road_pen)
   }
 
+  // A new run goes under the others, so that it hides no grade.
+  if new_route(state) is some(route) {
+    map.highlight(route)
+    map.draw_route(route, new_run_pen)
+  }
+
   draw_runs(edit map, state)
-  if state.selected_suggestion() is some(suggestion) {
-    map.draw_route(suggestion.route, new_run_pen)
-  }
-
-  if state.tool is :run(drawing) {
-    map.draw_route(drawing.whole else drawing.settled, new_run_pen)
-  }
-
   for square, marker in state.survey.markers {
     map.draw_symbol(square, symbol(marker), Style { bold: true })
   }
@@ -38,6 +36,12 @@ pub fn paint(edit frame: Frame, state: App) {
   at_cursor = state.survey.markers.get(state.cursor).map(marker => symbol(marker)) else "+"
   map.draw_symbol(state.cursor, at_cursor, Style { reverse: true, bold: true })
   map.show(edit frame)
+}
+
+// Returns the run that's being drawn, or else the one that's suggested.
+fn new_route(state: App) -> List<Square>? {
+  if state.tool is :run(drawing) { return drawing.whole else drawing.settled }
+  state.selected_suggestion()?.route
 }
 
 // Where runs share a road, the one that most needs attention is on top, even if another is
@@ -54,7 +58,12 @@ fn draw_runs(edit map: Sketch, state: App) {
 
   for layer in Look.all {
     for run, look in run_looks {
-      if look == layer { map.draw_route(state.survey.runs[run].route, look.pen()) }
+      if look != layer { continue }
+      route = state.survey.runs[run].route
+      map.draw_route(route, look.pen())
+      if route.all(square => square == state.cursor or state.survey.markers.has(square)) {
+        map.color_symbols(route, look.color)
+      }
     }
   }
 }

@@ -95,14 +95,16 @@ test "each road has the color of its most urgent run, on every page" (seed: u64)
 
     for square in current.roads {
       is_suggested = state.selected_suggestion()?.route.has(square) else false
-      if current.markers.has(square) or square == state.cursor or is_suggested { continue }
+      if current.markers.has(square) or square == state.cursor { continue }
 
       here = List
         .filled_by(current.runs.size, run => run)
         .filter(run => current.runs[run].route.has(square))
       on_top = here.map(run => expected[run]).max_by(color => colors.find(color) else 0)
-      expect styles[square].color == (on_top else :usual)
-      expect styles[square].reverse == here.any(run => state.highlighted_runs().has(run))
+      expect styles[square].color
+        == (on_top else if is_suggested { Color.cyan } else { Color.usual })
+      expect styles[square].reverse
+        == (is_suggested or here.any(run => state.highlighted_runs().has(run)))
     }
   }
 }

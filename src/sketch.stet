@@ -1,6 +1,6 @@
 // Draws lines and symbols on the squares of the map. A square is two columns wide and one row tall,
 // so that it looks square. Its second column joins it to the square on its east.
-import extra/tui { Frame, Style }
+import extra/tui { Color, Frame, Style }
 import ./grid { Direction, Square }
 
 // The part of the map that's on the screen, in squares.
@@ -52,6 +52,7 @@ pub type Sketch {
   used_cells: Set<(Int, Int)>,  // by column and row, so that labels can keep clear of them
   highlighted_cells: Set<(Int, Int)>,
   route_sides: Map<Square, List<Direction>>,  // so that routes that meet are drawn as a junction
+  symbol_colors: Map<Square, Color>,
 }
 
 pub fn Sketch.new(viewport: Viewport) -> Sketch {
@@ -61,6 +62,7 @@ pub fn Sketch.new(viewport: Viewport) -> Sketch {
     used_cells: Set(),
     highlighted_cells: Set(),
     route_sides: Map(),
+    symbol_colors: Map(),
   }
 }
 
@@ -71,9 +73,15 @@ fn Sketch.put(edit self, column: Int, row: Int, text: Str, style: Style) {
   for offset in 0..tui.display_width(text) { @used_cells.add((column + offset, row)) }
 }
 
+// Any symbol that's drawn on these squares afterward has this color.
+pub fn Sketch.color_symbols(edit self, squares: [Square], color: Color) {
+  for square in squares { @symbol_colors[square] = color }
+}
+
 pub fn Sketch.draw_symbol(edit self, square: Square, symbol: Str, style: Style) {
   (column, row) = @viewport.cell(square)
-  if @viewport.shows(square) { @put(column, row, symbol, style) }
+  color = @symbol_colors.get(square) else style.color
+  if @viewport.shows(square) { @put(column, row, symbol, Style { ..style, color }) }
 }
 
 // Draws one square of a line, which leaves it through the given sides.
