@@ -35,5 +35,14 @@ def is_saved_after(keys):
     return '"name":"A"' in saved
 
 
-if not is_saved_after("\x1a"):
-    sys.exit("a new marker wasn't saved at Ctrl-Z")
+STATES = {"laying road": "", "drawing a run": "r", "in a prompt": "f1", "in the help": "?"}
+WAYS_OUT = {"Esc and q": "\x1bq", "Ctrl-C": "\x03", "Ctrl-Z": "\x1a"}
+
+lost = [
+    f"a new marker wasn't saved at {way} while {state}"
+    for state, state_keys in STATES.items()
+    for way, way_keys in WAYS_OUT.items()
+    if not is_saved_after(state_keys + way_keys)
+]
+if lost:
+    sys.exit("\n".join(lost))
