@@ -78,8 +78,8 @@ never panics.
 - That each suggestion does what it says, by adding it, and which are listed in what order.
 - The color of every road on every page, against a model, and what each page says.
 - The keys, and undo.
-- Saving, with a failing disk, a kill, two copies at once, and a file that's unreadable or that
-  someone else has changed.
+- Saving, with a failing disk, a kill, Ctrl-Z, two copies at once, and a file that's unreadable or
+  that someone else has changed.
 - Surveys of 10,000 markers, with exact rises, ordinary errors and a mistake in every run.
 
 ## The code

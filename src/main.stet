@@ -51,10 +51,19 @@ fn State.save(edit self) {
 }
 
 // After a failure the work goes on, and the save is tried again.
+fn State.try_to_save(edit self) {
+  @save() catch e { @app.save_problem = "{e}" }
+}
+
 fn autosave(edit state: State) {
-  if not state.is_saved() and ui.every("save", save_interval) {
-    state.save() catch e { state.app.save_problem = "{e}" }
-  }
+  if state.is_saved() { return }
+  if ui.every("save", save_interval) { state.try_to_save() }
+
+  // No timer runs while the program is suspended, so this saves first, and passes the key on.
+  ui.intercept_keys(event => {
+    if event is :key(:char('z'), :ctrl) { state.try_to_save() }
+    false
+  })
 }
 
 fn open(options: Options) -> State {
