@@ -60,3 +60,4 @@
 - Undo goes back 100 changes, and a stroke of road counts as one.
 - A change is saved within half a second of being shown. If the survey still can't be saved at the
   end, it's printed as JSON, and the program exits with 1.
+- Only a change causes a save, so a file that's deleted or replaced after the last one isn't noticed.

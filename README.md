@@ -43,7 +43,7 @@ no mistake at all. The screen waits while it works.
 
 Chance raises about one false alarm in a thousand runs, and looking into those is what takes the
 time. With exact rises, the larger grid takes about a second. A mistake that's well over its limit is
-still listed first.
+still listed first. Many known heights make it slower: with 900 of them, it takes about 15 s.
 
 ## What's proved
 A loop here includes a path between known heights.
