@@ -4,20 +4,9 @@
 - **Can a known height be the mistake?** The spec only speaks of runs, so known heights are trusted.
   A wrong one shows up as equal mistakes in runs between it and the other known heights, which
   needn't be the runs beside it. The page of blame could name it as a suspect too, but doesn't.
-- **How hard should it search when there are several mistakes?** Trying every set of runs is too
-  slow, so it takes the worst mismatch first, and then looks for other places for one mistake, or for
-  several of one size. Now and then it lists more mistakes than it needs. With three or more close
-  together, it can, rarely, leave out a run that could be at fault. The page says that it's less sure.
 - **Should a loop that's over its limit blame its runs, when none of them stands out?** It doesn't.
   So a line of twenty 1 km sections, each leveled twice, can miss its known height by 90 mm with
   nothing blamed. Pages 3 and 4 say that a loop is over its limit, but the title and page 5 don't.
-- **Where does the map come from?** The spec names no source, so the planner draws the roads, on a
-  grid of squares.
-- **Should a blamed run be left out of the adjustment?** It stays in until the user corrects or
-  clears it, since the blame may cover several runs. The page of heights warns of that.
-- **Should the limit for a mistake grow with the network?** It's the same at any size, so 19,800
-  good runs fill the page of blame with false alarms, and each rise then takes seconds. A higher
-  limit would end both, but would let larger mistakes through.
 
 ## Rules that must always hold
 1. A run that belongs to no loop, and to no path between known heights, is marked unchecked. No
@@ -31,6 +20,7 @@
    overwritten, and I'm told when a save fails.
 
 ## Other rules
+- The planner draws the map, on a grid of squares.
 - A new map has squares of 100 m, and a run of 1 km has a standard error of 2 mm. Both can be changed.
 - Road squares are joined if they share a side. A road can't be erased under a marker or a run.
 - A run ties only the markers at its ends, and not those that it passes.
@@ -47,7 +37,9 @@
 - A marker has no height unless measured runs connect it to a known one.
 - The loops that are listed are an independent set of small ones. Every other is a combination of them.
 - A mismatch counts as a mistake beyond 3.29 standard errors, which chance exceeds once in a thousand
-  tests. So a network with thousands of runs will raise a few false alarms.
+  tests. The limit is the same at every size, so a network with thousands of runs will raise a few
+  false alarms.
+- A blamed run stays in the adjustment until it's corrected or cleared, and page 5 warns of that.
 - The grades suppose one mistake at a time. A small mistake in a located run may still be blamed on
   several, if they explain it almost equally well.
 - Mistakes of one size are also blamed on any other runs that could take their place together, as

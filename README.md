@@ -32,6 +32,9 @@ Move with the arrows or `hjkl`. Press `?` for all of the keys, `u` to undo and `
 In the sample, press `4` to see that B→E is about 49 mm too high. Press Enter twice, then Ctrl-U,
 type `-5.2651` and press Enter, and the blame clears.
 
+The search among several mistakes doesn't try every explanation. It can list more mistakes than it
+needs, and with three or more it can leave out a suspect.
+
 ## Large surveys
 These times are for square grids whose rises have ordinary random errors of the stated accuracy, and
 no mistake at all. The screen waits while it works.
