@@ -23,6 +23,7 @@ pub type Adjustment {
   pub readonly heights: List<Elevation?>,  // by marker, and none if no known height reaches it
   pub readonly corrections_mm: List<F64>,  // by run: what's added to its rise, or 0 if it's unused
   pub readonly variances: Variances,
+  equations: Solver,
 }
 
 pub spec fn keeps_fixed_heights(net: Network, adjusted: Adjustment) -> Bool {
@@ -60,7 +61,7 @@ pub fn Adjustment.of(checked: Checks) -> Adjustment {
     })
   }
 
-  Adjustment { heights, corrections_mm, variances: equations.variances() }
+  Adjustment { heights, corrections_mm, variances: equations.variances(), equations }
 }
 
 fn from_mm(mm: F64) -> Elevation {
@@ -95,4 +96,30 @@ fn pulls(net: Network, gaps_mm: [F64]) -> List<F64> {
 pub fn Adjustment.redundancy(self, net: Network, run: Size) -> F64 {
   (from, to) = net.ends(run)
   1.0 - @variances.between(from, to) / F64(net.links[run].meters)
+}
+
+// How much higher a known height is than the measured runs and the other known heights would make
+// it, and the length of a single run that would be as good as all of those.
+pub data Excess { mm: F64, meters: F64 }
+
+// Returns one for each of these markers, which have known heights. Used runs have to join each to
+// another known height. It's the same as freeing each in turn, without adjusting again.
+pub fn Adjustment.excesses(self, net: Network, markers: [Size]) -> List<Excess> {
+  var ties = List.filled(net.known.size, List<(Size, F64)>())
+  var pushes = List.filled(net.known.size, 0.0)
+  for run, link in net.links {
+    if not link.is_used { continue }
+    weight = 1.0 / F64(link.meters)
+    ties[link.to].push((net.node(link.from), weight))
+    ties[link.from].push((net.node(link.to), weight))
+    pushes[link.to] += @corrections_mm[run] * weight
+    pushes[link.from] -= @corrections_mm[run] * weight
+  }
+
+  // A marker is held by the weight of its runs, less what's lost because their far ends can move.
+  losses = @equations.variances_of_sums(markers.map(marker => ties[marker]))
+  List.filled_by(markers.size, i => {
+    meters = 1.0 / (ties[markers[i]].sum(((_, weight)) => weight) - losses[i])
+    Excess { mm: pushes[markers[i]] * meters, meters }
+  })
 }

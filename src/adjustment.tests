@@ -130,3 +130,27 @@ test "no marker of a large network could move and fit better" (seed: u64) {
     if known is none { expect pulls_mm[marker].abs() <= 1e-6 * weights[marker] }
   }
 }
+
+test "a known height's excess agrees with freeing it" (seed: u64) {
+  net = networks.arbitrary(seed)
+  joined = List
+    .filled_by(net.known.size, marker => Size(marker))
+    .filter(marker => not networks.alike(net, net.links.size + marker).is_empty())
+  for i, excess in adjusted(net).excesses(net, joined) {
+    freed = networks.without(net, [net.links.size + joined[i]])
+    entered = net.known[joined[i]] else panic("a free marker is never checked")
+    expect is_close(excess.mm, to_mm(entered) - relaxed_heights(freed)[joined[i]])
+    expect is_close(excess.meters, adjusted(freed).variances.from_ground[freed.node(joined[i])])
+  }
+}
+
+test "a known height's excess keeps its precision between the shortest and longest runs" {
+  net = Network {
+    known: [100, none, 0],
+    links: [Link { from: 0, to: 1, meters: 1 }, Link { from: 1, to: 2, meters: 39_999_999 }],
+  }
+
+  [first, last] = adjusted(net).excesses(net, [0, 2]) else panic("there's one for each marker")
+  expect is_close(first.mm, 100_000.0) and is_close(first.meters, 40_000_000.0)
+  expect is_close(last.mm, -100_000.0) and is_close(last.meters, 40_000_000.0)
+}

@@ -115,6 +115,20 @@ fn groups(by_run: [List<Int>]) -> List<Size?> {
   group_of
 }
 
+// Returns a group for each suspect. Those of the runs are as in `group_of`. A mistake in a known
+// height upsets the paths that lead from it to another, so those are its loops.
+pub fn Checks.suspect_groups(self) -> List<Size?> {
+  var by_marker = List.filled(@net.known.size, List<Int>())
+  for position, found in @loops {
+    (start, end) = found.end_markers(@net)
+    if start == end { continue }
+    by_marker[start].push(position)
+    by_marker[end].push(position)
+  }
+
+  groups(loops_by_run(@loops, @net.links.size) + by_marker)
+}
+
 pub fn Checks.group_size(self, group: Size) -> Int { @group_sizes[group] }
 
 pub fn Checks.grade(self, run: Size) -> Grade {

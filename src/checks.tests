@@ -47,3 +47,11 @@ test "grades and groups agree with taking runs away" (seed: u64) {
     expect checks.grade(run) == if alike.size == 1 { Grade.located } else { Grade.caught }
   }
 }
+
+test "the groups of known heights and runs agree with taking them away" (seed: u64) {
+  net = networks.arbitrary(seed, max_markers: 10, max_runs: 14)
+  checks = Checks.of(net)
+  found = checks.suspect_groups()
+  expect found.size == net.links.size + net.known.size and found.starts_with(checks.group_of)
+  for suspect, group in found { expect group == networks.alike(net, suspect).first() }
+}

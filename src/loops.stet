@@ -8,6 +8,11 @@ pub data Loop { steps: List<Step> }
 
 pub fn Loop.meters(self, net: Network) -> Int { @steps.sum(step => net.links[step.run].meters) }
 
+// Returns the markers at which it starts and ends. They only differ if both have known heights.
+pub fn Loop.end_markers(self, net: Network) -> (Size, Size) {
+  (net.start_marker(@steps[0]), net.end_marker(@steps[@steps.size - 1]))
+}
+
 // Whether a height that's carried along these steps comes back to be compared. Each step starts at
 // the marker where the one before it ended, or else both of those have known heights. No run is
 // walked twice, since its error could then cancel itself.

@@ -3,6 +3,9 @@
 //
 // All markers of known height count as one *node*, the ground, since a height can be carried from
 // any of them to any other without a run. A path between known heights is then just another loop.
+//
+// A *suspect* is whatever could hold a mistake: a run or a known height. Suspects are numbered with
+// the runs first, and then one for each marker.
 
 // Meters, to a tenth of a millimeter.
 pub type Elevation = Decimal(4)

@@ -60,3 +60,29 @@ pub fn loop_count(net: Network, left_out: [Size]) -> Int {
   floating_parts = Set.of(parts(net, left_out)).count(label => label >= 0)
   runs - net.known.count(height => height is none) + floating_parts
 }
+
+// Returns the network without these suspects. Their runs are unused, and their heights are freed.
+pub fn without(take net: Network, suspects: [Int]) -> Network {
+  for suspect in suspects {
+    if suspect < net.links.size {
+      net.links[suspect].is_used = false
+    } else {
+      net.known[suspect - net.links.size] = none
+    }
+  }
+
+  net
+}
+
+// Returns the suspects that no loop tells from this one, or none at all if it's unchecked. It
+// doesn't look for loops. It takes runs and known heights away, and counts how many loops are left.
+pub fn alike(net: Network, suspect: Int) -> List<Int> {
+  all = loop_count(net, [])
+  if loop_count(without(net, [suspect]), []) == all { return [] }
+  List
+    .filled_by(net.links.size + net.known.size, other => Int(other))
+    .filter(
+      other => loop_count(without(net, [other]), []) < all
+        and loop_count(without(net, [suspect, other]), []) == all - 1
+    )
+}

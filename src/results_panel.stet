@@ -58,8 +58,8 @@ pub fn loop_details(state: App, row: Size) {
   net = state.results.fit.checks.net
   around = state.results.fit.checks.loops[row]
   closure = Closure.of(state, around)
-  is_ring = net.start_marker(around.steps[0]) == net.end_marker(around.steps[around.steps.size - 1])
-  kind = if is_ring { "Loop" } else { "Path between known heights" }
+  (start, end) = around.end_markers(net)
+  kind = if start == end { "Loop" } else { "Path between known heights" }
   judgment = if closure.is_over() { "more than chance explains" } else { "which chance explains" }
   ui.label("{kind}, {wording.length(around.meters(net))}", style: Style { bold: true })
   ui.text("It's off by {wording.signed_mm(closure.mismatch_mm)} mm, {judgment}.")

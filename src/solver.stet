@@ -69,6 +69,27 @@ pub fn Solver.solve(self, take pulls: List<F64>) -> List<F64> {
   values
 }
 
+// Returns the variance of each weighted sum of adjusted heights. A sum has (node, factor) pairs,
+// whose nodes are in the ground's part.
+pub fn Solver.variances_of_sums(self, sums: [List<(Size, F64)>]) -> List<F64> {
+  // Each sum is passed down as in `solve`, and leaves every node but the ground at 0 for the next.
+  var factors = List.filled(@node_count, 0.0), found = List<F64>()
+  for terms in sums {
+    for (node, factor) in terms { factors[node] += factor }
+    var variance = 0.0
+    for Eliminated { node, weight, shares } in @order {
+      if factors[node] == 0.0 { continue }
+      factor = replace(edit factors[node], 0.0)
+      variance += factor * factor / weight
+      for (neighbor, share) in shares { factors[neighbor] += share * factor }
+    }
+
+    found.push(variance)
+  }
+
+  found
+}
+
 // The variances of adjusted differences in height.
 pub type Variances {
   pub readonly from_ground: List<F64>,  // by node. It means nothing in a part without the ground.
