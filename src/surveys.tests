@@ -23,6 +23,22 @@ pub fn street(markers: Size, fixed: [Size], runs: [(Size, Size, Height?)]) -> Su
   made
 }
 
+// A street whose known heights are given, by marker. Every run is 1 km long, whatever it passes.
+pub fn leveled(heights: [Height?], runs: [(Size, Size, Height?)]) -> Survey {
+  var made = street(heights.size, [], runs)
+  for marker, height in heights { made.fix_height(on_street(marker), height) }
+  for run in 0..runs.size { made.set_meters(run, 1000) }
+  made
+}
+
+// A, B and C are fixed, and each has two runs to D. They all agree if C is at 104 and #1 is +1.
+pub fn three_known(c: Height, first_rise: Height = 1) -> Survey {
+  leveled(
+    [100, 102, c, none],
+    [(0, 3, first_rise), (0, 3, 1), (1, 3, -1), (1, 3, -1), (2, 3, -3), (2, 3, -3)],
+  )
+}
+
 // A street with this many runs in a row between two known heights. The first is 1 m too high.
 pub fn path_with_mistake(runs: Size) -> Survey {
   var made = street(runs + 1, [0, runs], List.filled_by(runs, run => (run, run + 1, 0)))

@@ -1,0 +1,67 @@
+// What the pages say when a known height may be wrong.
+import ./driver { Driver }
+import ./network { Height }
+import ./sample
+import ./surveys { leveled, three_known }
+
+test "a known height that clearly explains the mismatches is named alone" {
+  cases: List<(Height, Text)> = [(104.03, "high"), (103.97, "low")]
+  (c, direction) = each(cases)
+  var planner = Driver(three_known(c))
+  expect planner.press("4").contains("× 0 blamed") and planner.state.row_count() == 1
+  expect planner.panel_after("").contains("Size, mm C's known height 30.0")
+  expect planner.panel_after("")
+    .ends_with("C's known height is about 30.0 mm too {direction}. Check it, or free it.")
+}
+
+test "a wrong run is still found beside a wrong known height" {
+  c: Height = each(104.03, 104)
+  var planner = Driver(three_known(c, first_rise: 1.1))
+  expect planner.press("4").contains("× 1 blamed")
+  expect planner.panel_after("").contains("The rise of #1 A→D is about 100.0 mm too high.")
+  expect planner.state.row_count() == if c == 104 { 1 } else { 2 }
+  expect planner.panel_after("\t").contains("C's known height is about 30.0 mm too high.")
+    == (c != 104)
+}
+
+test "known heights and runs that can't be told apart are one mistake, with the heights first" {
+  heights: List<Height?> = [100, none, 102.03, 500]
+  runs: List<(Size, Size, Height?)> = [(0, 1, 1), (1, 2, 1), (3, 1, none)]
+
+  // D is fixed too, but no measured run joins it to the others.
+  extra = each(0, 1)
+  var planner = Driver(leveled(heights[..3 + extra], runs[..2 + extra]))
+  expect planner.press("4").contains("× 2 blamed") and planner.state.row_count() == 1
+  expect planner.panel_after("").ends_with(
+    "A mistake of about 30.0 mm is in one of 4 suspects that can't be told apart: A's known height, C's known height, #1 A→B or #2 B→C."
+  )
+  expect planner.panel_after("5").contains("B 101.0150")
+}
+
+test "a mistyped known height in the sample is blamed on no run" {
+  var town = sample.town()
+  var before = Driver(town)
+  expect before.panel_after("4").contains("The rise of #4 B→E is about 48.9 mm too high.")
+  expect before.state.row_count() == 1
+
+  town.set_rise(3, -5.2651)
+  town.fix_height(town.markers.key_at(0), 112.58)
+  var planner = Driver(town)
+  expect planner.press("4").contains("× 0 blamed") and planner.state.row_count() == 1
+  expect planner.panel_after("").ends_with(
+    "99.9 mm is in one of 2 suspects that can't be told apart: A's known height or I's known height."
+  )
+}
+
+test "a long line that misses its known height is blamed on the heights, though no run stands out" {
+  var heights = List<Height?>()
+  heights.grow_to(21, none)
+  (heights[0], heights[20]) = (100, 120.09)
+  var planner = Driver(leveled(heights, List.filled_by(40, run => (run / 2, run / 2 + 1, 1))))
+  screen = planner.press("4")
+  expect screen.contains("× 0 blamed") and screen.contains("4 Blame!")
+  expect planner.state.row_count() == 1
+  expect planner.panel_after("").ends_with(
+    "90.0 mm is in one of 2 suspects that can't be told apart: A's known height or U's known height."
+  )
+}
