@@ -1,7 +1,12 @@
 // What the pages say when a known height may be wrong.
+import random
+import ./adjustment { Adjustment }
+import ./checks { Checks }
 import ./driver { Driver }
 import ./network { Height }
+import ./networks
 import ./sample
+import ./survey { Survey }
 import ./surveys { leveled, three_known }
 
 test "a known height that clearly explains the mismatches is named alone" {
@@ -64,4 +69,58 @@ test "a long line that misses its known height is blamed on the heights, though 
   expect planner.panel_after("").ends_with(
     "90.0 mm is in one of 2 suspects that can't be told apart: A's known height or U's known height."
   )
+}
+
+// A hilly town with more known heights than usual. It's measured exactly, or not at all in places.
+fn exact_town(seed: u64) -> Survey {
+  var made = surveys.town(seed), rng = random.new(~seed)
+  truth = made.markers.map((_, _) => Height.units(rng.below(1_000_000)))
+  for marker, square in made.markers.keys() {
+    made.fix_height(square, if rng.below(2) == 0 { truth[marker] } else { none })
+  }
+
+  for run, link in made.planned_network().links {
+    if rng.below(8) > 0 { made.set_rise(run, truth[link.to] - truth[link.from]) }
+  }
+
+  made
+}
+
+fn with_mistake(take current: Survey, suspect: Size, mistake: Height) -> Survey {
+  if current.runs.get(suspect) is some(run) {
+    if run.rise is some(rise) { current.set_rise(suspect, rise + mistake) }
+  } else {
+    square = current.markers.key_at(suspect - current.runs.size)
+    if current.markers[square].height is some(known) { current.fix_height(square, known + mistake) }
+  }
+
+  current
+}
+
+test "any one wrong entry is named with all that can't be told from it, and nothing else is" (
+  seed: u64,
+  is_high: Bool,
+) {
+  exact = exact_town(seed)
+  for wrong in 0..exact.runs.size + exact.markers.size {
+    current = with_mistake(exact, wrong, if is_high { 10 } else { -10 })
+    net = current.measured_network()
+    expected = networks.alike(net, wrong)
+    var planner = Driver(current)
+    panel = planner.panel_after("4")
+    expect planner.state.row_count() == min(expected.size, 1)
+    expect panel.contains("about 10000.0 mm") == (expected.size > 0)
+    expect panel.contains(if is_high { "too high" } else { "too low" }) == (expected.size == 1)
+    for run in 0..current.runs.size {
+      expect planner.state.results.verdict.blames(run) == expected.has(run)
+    }
+
+    for i, marker in current.markers.values() {
+      expect panel.contains("{marker.name}'s known height") == expected.has(current.runs.size + i)
+    }
+
+    // Whatever is suspected still counts in the adjustment, just as it was entered.
+    expect planner.state.survey.value == current
+    expect planner.state.results.fit.adjusted.heights == Adjustment.of(Checks.of(net)).heights
+  }
 }
