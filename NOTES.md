@@ -1,9 +1,6 @@
 # Notes
 
 ## Open questions
-- **Can a known height be the mistake?** The spec only speaks of runs, so known heights are trusted.
-  A wrong one shows up as equal mistakes in runs between it and the other known heights, which
-  needn't be the runs beside it. The page of blame could name it as a suspect too, but doesn't.
 - **Should a loop that's over its limit blame its runs, when none of them stands out?** It doesn't.
   So a line of twenty 1 km sections, each leveled twice, can miss its known height by 90 mm with
   nothing blamed. Pages 3 and 4 say that a loop is over its limit, but the title and page 5 don't.
@@ -18,6 +15,9 @@
 6. Every run follows roads from one marker to another.
 7. My work isn't lost: a file that can't be read, or that someone else has changed, is never
    overwritten, and I'm told when a save fails.
+8. When one known height is the only mistake, and is well over its limit, it's named, together with
+   every known height and run that can't be told from it.
+9. Suspecting a known height never changes it, or any adjusted height.
 
 ## Other rules
 - The planner draws the map, on a grid of squares.
@@ -40,11 +40,15 @@
   tests. The limit is the same at every size, so a network with thousands of runs will raise a few
   false alarms.
 - A blamed run stays in the adjustment until it's corrected or cleared, and page 5 warns of that.
+- A known height is a suspect just as a run is, if measured runs join it to another. Its mistake is
+  the height entered, minus the height that the measured runs and the other known heights give it.
+- Suspects that can't be told apart are one mistake, which names its known heights first. It names
+  up to six suspects, and counts the rest.
 - The grades suppose one mistake at a time. A small mistake in a located run may still be blamed on
   several, if they explain it almost equally well.
-- Mistakes of one size are also blamed on any other runs that could take their place together, as
-  when two of four repeats disagree with the other two. Sizes are the same if chance explains their
-  difference.
+- Mistakes of one size are also blamed on any other suspects that could take their place together,
+  as when two of four repeats disagree with the other two. Sizes are the same if chance explains
+  their difference.
 - At most 10 mistakes are listed, and the page says if there are more.
 - Up to 20 runs are suggested, each a repeat or a run to one of a marker's six nearest neighbors by
   road. Those that tie markers to a known height come first, then those that check unchecked runs,

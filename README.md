@@ -2,8 +2,8 @@
 
 A full-screen terminal program for planning and adjusting a leveling network. Draw survey runs
 between height markers, and see which mistakes the network would catch, which it could locate and
-which would slip through. Then enter the measurements, to get each loop's mismatch, the runs to
-blame and the adjusted heights.
+which would slip through. Then enter the measurements, to get each loop's mismatch, the runs or
+known heights to blame, and the adjusted heights.
 
     stet build
     tmp/main --sample town.json    # starts a new file as a sample town
@@ -31,6 +31,11 @@ Move with the arrows or `hjkl`. Press `?` for all of the keys, `u` to undo and `
 
 In the sample, press `4` to see that B→E is about 49 mm too high. Press Enter twice, then Ctrl-U,
 type `-5.2651` and press Enter, and the blame clears.
+
+A known height can be the mistake too, since benchmarks move and get mistyped. Page `4` names it,
+with any other known heights and runs that can't be told from it. Check it, and then press `f` on it
+to change or free it. Until then it stays fixed. Grades, suggestions and tried mistakes take the
+known heights as right.
 
 The search among several mistakes doesn't try every explanation. It can list more mistakes than it
 needs, and with three or more it can leave out a suspect.

@@ -1,6 +1,6 @@
-// Finds the runs to blame for mismatches that are too large to be chance, by Baarda's data
-// snooping: the group of runs that best explains them is blamed and set aside, and the rest are
-// tested again.
+// Finds the runs and known heights to blame for mismatches that are too large to be chance, by
+// Baarda's data snooping: the group of suspects that best explains them is blamed and set aside,
+// and the rest are tested again.
 import ./adjustment { Adjustment, keeps_fixed_heights }
 import ./checks { Checks }
 import ./loops { are_alike }
@@ -27,9 +27,10 @@ pub fn tolerance_mm(accuracy: Accuracy, meters: F64) -> F64 {
   limit * standard_error_mm(accuracy, meters)
 }
 
-// A group is tested as one loop, made of its own runs and the rest of the network. `mistake_mm` is
-// how much too high the rise of `run`, its longest, would be if that were to blame.
-pub data GroupTest { run: Size, loop_meters: F64, mistake_mm: F64 }
+// A group is tested as one loop, made of its own runs and the rest of the network. `suspect` is its
+// longest run, or a known height if it has none. `mistake_mm` is how much too high that would be,
+// if it were to blame.
+pub data GroupTest { suspect: Size, loop_meters: F64, mistake_mm: F64 }
 
 // The square of the mistake in standard errors, which is also how much of the misfit it explains.
 fn GroupTest.score(self, accuracy: Accuracy) -> F64 {
@@ -38,7 +39,7 @@ fn GroupTest.score(self, accuracy: Accuracy) -> F64 {
 
 fn GroupTest.is_failed(self, accuracy: Accuracy) -> Bool { @score(accuracy) > limit * limit }
 
-// A network with its checks, its adjustment and a test for each group.
+// A network with its checks, its adjustment and a test for each group of runs.
 pub type Fit {
   pub readonly checks: Checks,
   pub readonly adjusted: Adjustment,
@@ -55,10 +56,10 @@ pub fn Fit.of(take net: Network) -> Fit {
   var tests = Map<Size, GroupTest>()
   for run, link in links {
     group = checked.group_of[run] else continue
-    if tests.get(group) is some(other) and links[other.run].meters >= link.meters { continue }
+    if tests.get(group) is some(other) and links[other.suspect].meters >= link.meters { continue }
     redundancy = adjusted.redundancy(checked.net, run)
     tests[group] = GroupTest {
-      run,
+      suspect: run,
       loop_meters: F64(link.meters) / redundancy,
       mistake_mm: -adjusted.corrections_mm[run] / redundancy,
     }
@@ -70,20 +71,71 @@ pub fn Fit.of(take net: Network) -> Fit {
 // Returns none if the run is unchecked.
 pub fn Fit.test_of(self, run: Size) -> GroupTest? { @tests[try @checks.group_of[run]] }
 
-fn Fit.without(self, runs: [Size]) -> Fit {
-  if runs.is_empty() { return self }
-  var net = copy @checks.net
-  for run in runs { net.links[run].is_used = false }
-  Fit.of(net)
+// The tests of a Fit, and those of its known heights too. The lists are by suspect.
+data Lineup {
+  net: Network,
+  group_of: List<Size?>,
+  is_high: List<Bool>,  // whether it would be too high, if it were to blame
+  tests: Map<Size, GroupTest>,
 }
 
-// One mistake, which is in one of these runs. Its sign only means something if there's just one.
-pub data Finding { runs: List<Size>, mistake_mm: F64 }
+fn Lineup.of(fit: Fit) -> Lineup {
+  net = fit.checks.net
+  group_of = fit.checks.suspect_groups()
+  joined = List
+    .filled_by(net.known.size, marker => Size(marker))
+    .filter(marker => group_of[net.suspect(marker)] is not none)
+  var is_high = fit.adjusted.corrections_mm.map(mm => mm < 0.0), tests = copy fit.tests
+  is_high.grow_to(group_of.size, false)
+  for i, excess in fit.adjusted.excesses(net, joined) {
+    suspect = net.suspect(joined[i])
+    is_high[suspect] = excess.mm > 0.0
+
+    // A group is known by its first suspect, so any other already has a test.
+    if group_of[suspect] == suspect {
+      tests[suspect] = GroupTest { suspect, loop_meters: excess.meters, mistake_mm: excess.mm }
+    }
+  }
+
+  Lineup { net, group_of, is_high, tests }
+}
+
+// Returns none if the suspect is unchecked.
+fn Lineup.test_of(self, suspect: Size) -> GroupTest? { @tests[try @group_of[suspect]] }
+
+// Tests a copy of the network, in which these runs are unused and these known heights are free.
+fn Lineup.without(self, suspects: [Size]) -> Lineup {
+  if suspects.is_empty() { return self }
+  var net = copy @net
+  for suspect in suspects {
+    if suspect < net.links.size {
+      net.links[suspect].is_used = false
+    } else {
+      net.known[suspect - net.links.size] = none
+    }
+  }
+
+  Lineup.of(Fit.of(net))
+}
+
+// Returns the positions at which `group_of` has one of these groups.
+fn members(group_of: [Size?], groups: Set<Size>) -> List<Size> {
+  List
+    .filled_by(group_of.size, i => Size(i))
+    .filter(i => group_of[i] is some(group) and groups.has(group))
+}
+
+// One mistake, which is in the known height of one of these markers, or in one of these runs. Its
+// sign only means something if there's just one suspect.
+pub data Finding { markers: List<Size>, runs: List<Size>, mistake_mm: F64 }
 
 // `has_more` says that the findings leave some mismatch unexplained.
 pub data Verdict { findings: List<Finding> = [], has_more: Bool = false }
 
 pub fn Verdict.blames(self, run: Size) -> Bool { @findings.any(finding => finding.runs.has(run)) }
+
+// Returns the markers whose known heights are suspected.
+pub fn Verdict.markers(self) -> List<Size> { @findings.flat_map(finding => finding.markers) }
 
 // Whether none of the runs is unchecked, and they include all that are in the same loops as any
 // one.
@@ -97,8 +149,8 @@ spec fn is_fair(checked: Checks, runs: [Size]) -> Bool {
   }
 }
 
-// A run that's set aside, walked the way that makes it too high. Any one of `suspects` could take
-// its place, with the other mistakes left where they are.
+// A suspect that's set aside, as a run that's walked the way that makes it too high. Any one of
+// `suspects` could take its place, with the other mistakes left where they are.
 data Mistake { step: Step, tested: GroupTest, suspects: List<Size> }
 
 // Whether chance explains the difference in their sizes.
@@ -122,25 +174,26 @@ fn equal_sets(mistakes: [Mistake], accuracy: Accuracy) -> List<List<Step>> {
   sets
 }
 
-pub fn Verdict.of(all: Fit, accuracy: Accuracy) -> Verdict {
+pub fn Verdict.of(fit: Fit, accuracy: Accuracy) -> Verdict {
   // **Together.** Runs whose errors can't be told apart are blamed together.
-  claim every finding in result.findings { is_fair(all.checks, finding.runs) }
+  claim every finding in result.findings { is_fair(fit.checks, finding.runs) }
 
+  all = Lineup.of(fit)
   var set_aside = List<Size>(), rest = copy all
   while set_aside.size < max_findings and worst_failure(rest, accuracy) is some(worst) {
-    set_aside.push(worst.run)
+    set_aside.push(worst.suspect)
     rest = all.without(set_aside)
   }
 
   // Each one is now judged with all of the others set aside. That can merge its group with others,
   // as when two of three runs are wrong and nothing says which two. It never splits a group.
   var mistakes = List<Mistake>()
-  while set_aside.get(mistakes.size) is some(run) {
-    others = set_aside.filter(other => other != run)
+  while set_aside.get(mistakes.size) is some(suspect) {
+    others = set_aside.filter(other => other != suspect)
     alone = all.without(others)
-    tested = alone.test_of(run) else panic("each run was still checked when it was set aside")
+    tested = alone.test_of(suspect) else panic("each was still checked when it was set aside")
     if tested.is_failed(accuracy) {
-      step = Step { run, is_forward: alone.adjusted.corrections_mm[run] < 0.0 }
+      step = Step { run: suspect, is_forward: alone.is_high[suspect] }
       mistakes.push(Mistake { step, tested, suspects: suspects(alone, rest, tested, accuracy) })
     } else {
       // The others explain it, so it's cleared, and they're judged again.
@@ -149,18 +202,20 @@ pub fn Verdict.of(all: Fit, accuracy: Accuracy) -> Verdict {
     }
   }
 
-  // Mistakes of one size may also move together, to runs where none of them could move alone.
-  doubts = equal_sets(mistakes, accuracy).map(equal => Doubt.of(all.checks, equal, set_aside))
+  // Mistakes of one size may also move together, to places where none of them could move alone.
+  doubts = equal_sets(mistakes, accuracy)
+    .map(equal => Doubt.of(all.net.with_heights_as_runs(), all.group_of, equal, set_aside))
   var findings = List<Finding>()
   for mistake in mistakes {
-    var runs = copy mistake.suspects
+    var named = copy mistake.suspects
     for doubt in doubts {
-      if doubt.mistakes.has(mistake.step.run) { runs.extend(doubt.rivals) }
+      if doubt.mistakes.has(mistake.step.run) { named.extend(doubt.rivals) }
     }
 
-    groups = Set.of(runs.filter_map(suspect => all.checks.group_of[suspect]))
+    groups = Set.of(named.filter_map(suspect => all.group_of[suspect]))
     findings.push(Finding {
-      runs: all.checks.runs_in(groups),
+      markers: members(all.group_of[all.net.links.size..], groups),
+      runs: fit.checks.runs_in(groups),
       mistake_mm: mistake.tested.mistake_mm,
     })
   }
@@ -168,25 +223,25 @@ pub fn Verdict.of(all: Fit, accuracy: Accuracy) -> Verdict {
   Verdict { findings, has_more: worst_failure(rest, accuracy) is not none }
 }
 
-fn worst_failure(fit: Fit, accuracy: Accuracy) -> GroupTest? {
-  tests = fit.tests.values()
+fn worst_failure(lineup: Lineup, accuracy: Accuracy) -> GroupTest? {
+  tests = lineup.tests.values()
   worst = try tests.max_by(group => group.score(accuracy))
   if worst.is_failed(accuracy) { worst } else { none }
 }
 
-// Returns the runs of the worst group and of its rivals. A rival explains the mismatches nearly as
-// well, and it's the same mismatches, since most of its score goes once the worst is set aside.
-fn suspects(before: Fit, after: Fit, worst: GroupTest, accuracy: Accuracy) -> List<Size> {
+// Returns the suspects of the worst group and of its rivals. A rival explains the mismatches nearly
+// as well, and it's the same mismatches, since most of its score goes once the worst is set aside.
+fn suspects(before: Lineup, after: Lineup, worst: GroupTest, accuracy: Accuracy) -> List<Size> {
   var groups = Set<Size>()
   for group, tested in before.tests {
     score = tested.score(accuracy)
-    score_after = after.test_of(tested.run).map(later => later.score(accuracy)) else 0.0
+    score_after = after.test_of(tested.suspect).map(later => later.score(accuracy)) else 0.0
     if score >= worst.score(accuracy) - rival_margin and score_after < score / 2.0 {
       groups.add(group)
     }
   }
 
-  before.checks.runs_in(groups)
+  members(before.group_of, groups)
 }
 
 // All that the measurements say, for runs of a given accuracy.

@@ -12,6 +12,10 @@ fn blamed(take net: Network, mistakes: [(Size, Height)]) -> List<List<Size>> {
   verdict_on(net, mistakes).findings.map(finding => finding.runs)
 }
 
+fn Finding.suspects(self, net: Network) -> List<Size> {
+  @runs + @markers.map(marker => net.suspect(marker))
+}
+
 fn repeated(times: Size) -> Network { networks.of(2, [0], List.filled(times, (0, 1))) }
 
 test "a loop's runs are blamed together, once it's over its tolerance" {
@@ -48,10 +52,10 @@ test "when half of the repeats disagree with the other half, all of them are bla
   expect findings.size == half and Set.of(findings.flat_map(runs => runs)).size == 2 * half
 }
 
-test "a line that's leveled there and back doesn't say which section is wrong both ways" {
-  line = networks.of(4, [0, 3], [(0, 1), (1, 0), (1, 2), (2, 1), (2, 3), (3, 2)])
+test "a ring that's leveled there and back doesn't say which section is wrong both ways" {
+  ring = networks.of(3, [0], [(0, 1), (1, 0), (1, 2), (2, 1), (2, 0), (0, 2)])
   there = each(0, 2, 4)
-  findings = blamed(line, [(there, 0.05), (there + 1, -0.051)])
+  findings = blamed(ring, [(there, 0.05), (there + 1, -0.051)])
   expect findings.size == 2 and Set.of(findings.flat_map(runs => runs)).size == 6
 }
 
@@ -99,7 +103,7 @@ test "a run that looked worst at first is cleared if other mistakes explain it" 
   mistakes: List<(Size, Height)> = [(1, 0.1), (2, 0.1), (7, -0.1), (8, -0.1)]
   for (run, rise) in mistakes { net.links[run].rise = rise }
 
-  expect worst_failure(Fit.of(net), 2)?.run == 0
+  expect worst_failure(Lineup.of(Fit.of(net)), 2)?.suspect == 0
   expect blamed(net, []).sorted() == [[1], [2], [7], [8]]
 
   // A larger mistake is found before run 0 is cleared, and is then sized again with its help. That
@@ -122,12 +126,45 @@ test "equal mistakes in separate places are found separately" {
 
 test "the search says so when it stops short" {
   count = each(max_findings, max_findings + 1)
-  net = networks.of(2, [0, 1], List.filled(count, (0, 1)))
-  verdict = verdict_on(net, List.filled_by(count, run => (run, 1)))
+  net = networks.of(count + 1, [0], List.filled_by(3 * count, run => (0, 1 + run / 3)))
+  verdict = verdict_on(net, List.filled_by(count, marker => (3 * marker, 1)))
   expect verdict.findings.size == max_findings and verdict.has_more == (count > max_findings)
 
   // A mistake that's left over isn't taken for a rival of those that are listed.
   expect verdict.findings.all(finding => finding.runs.size == 1)
+}
+
+// A free marker, with two runs from each of these known heights.
+fn hub(heights: [Height]) -> Network {
+  var net =
+    networks.of(heights.size + 1, [], List.filled_by(2 * heights.size, i => (i / 2, heights.size)))
+  for marker, height in heights { net.known[marker] = height }
+  net
+}
+
+fn suspected(take net: Network) -> List<List<Size>> {
+  verdict_on(net, []).findings.map(finding => finding.markers)
+}
+
+test "a known height is named once it's over its tolerance" {
+  // The others give it as well as 750 m would, so the tolerance is 3.29 × 2 mm × √0.75 = 5.698 mm.
+  expect suspected(hub([0, 0, 0.0056])).is_empty()
+  expect suspected(hub([0, 0, 0.0057])) == [[2]]
+}
+
+test "when half of the known heights disagree with the other half, all of them are named" {
+  net = hub([0, 0, 0.05, 0.05])
+  expect blamed(net, []) == [[], []]
+  expect Set.of(suspected(net).flat_map(markers => markers)).size == 4
+}
+
+test "known heights and runs share the limit on mistakes" {
+  count = each(max_findings, max_findings + 1)
+  var net = hub(List.filled_by(30, i => Height.units(if i < 5 { 1000 * (i + 1) } else { 0 })))
+  for i in 5..count { net.links[2 * i].rise = Height.units(10_000 * i) }
+  verdict = verdict_on(net, [])
+  expect verdict.findings.size == max_findings and verdict.has_more == (count > max_findings)
+  expect verdict.markers().size == max_findings - (count - 5)
 }
 
 fn leveled(take net: Network) -> Network {
@@ -150,35 +187,45 @@ test "one large mistake blames just its group, and nothing if it's unchecked" (s
   }
 }
 
-// Whether every loop closes exactly without these runs.
-fn is_explained_by(take net: Network, runs: [Int]) -> Bool {
-  for run in runs { net.links[run].is_used = false }
-  Checks.of(net).loops.all(around => adjustment.mismatch(net, around) == 0)
+// Whether every loop closes exactly without these suspects.
+fn is_explained_by(net: Network, wrong: [Int]) -> Bool {
+  rest = networks.without(net, wrong)
+  Checks.of(rest).loops.all(around => adjustment.mismatch(rest, around) == 0)
 }
 
-// This model tries every set of runs, the smallest first.
+// This model tries every set of runs and known heights, the smallest first.
 fn smallest_explanations(net: Network) -> List<List<Int>> {
+  count = net.links.size + net.known.size
   var sets: List<List<Int>> = [[]]
-  while not sets.any(runs => is_explained_by(net, runs)) {
-    sets =
-      sets.flat_map(runs => List.filled_by(runs.first() else net.links.size, run => [run] + runs))
+  while not sets.any(wrong => is_explained_by(net, wrong)) {
+    sets = sets.flat_map(wrong => List.filled_by(wrong.first() else count, next => [next] + wrong))
   }
 
-  sets.filter(runs => is_explained_by(net, runs))
+  sets.filter(wrong => is_explained_by(net, wrong))
 }
 
-test "two large mistakes blame every run of every smallest explanation" (seed: u64) {
+fn with_two_mistakes(seed: u64) -> Network {
   var net = leveled(networks.arbitrary(seed, max_markers: 5)), rng = random.new(~seed)
-  if net.links.is_empty() { return }
-  rises: List<Height> = [10, -10, 10, -10, 17, -20]
+  sizes: List<Height> = [10, -10, 10, -10, 17, -20]
   for _ in 0..2 {
-    net.links[rng.below(net.links.size)].rise = rises[rng.below(rises.size)]
+    (marker, size) = (rng.below(net.known.size), sizes[rng.below(sizes.size)])
+    if net.links.is_empty() or rng.below(3) == 0 {
+      net.known[marker] = size
+    } else {
+      net.links[rng.below(net.links.size)].rise = size
+    }
   }
 
-  (findings, explanations) = (blamed(net, []), smallest_explanations(net))
-  for run in 0..net.links.size {
-    is_blamed = findings.any(runs => runs.has(run))
-    if explanations.any(runs => runs.has(run)) {
+  net
+}
+
+test "two large mistakes blame every suspect of every smallest explanation" (seed: u64) {
+  net = with_two_mistakes(seed)
+  findings = verdict_on(net, []).findings.map(finding => finding.suspects(net))
+  explanations = smallest_explanations(net)
+  for suspect in 0..net.links.size + net.known.size {
+    is_blamed = findings.any(named => named.has(suspect))
+    if explanations.any(wrong => wrong.has(suspect)) {
       expect is_blamed
     } else if findings.size == explanations[0].size {
       // The search doesn't always find the fewest mistakes, but when it does it blames no others.
@@ -191,10 +238,11 @@ test "any number of mistakes ends in a verdict that explains them, or says there
   seed: u64,
 ) {
   fit = Fit.of(networks.arbitrary(seed))
-  verdict = Verdict.of(fit, 2)
-  expect verdict.findings.is_empty() == (worst_failure(fit, 2) is none)
+  (verdict, all) = (Verdict.of(fit, 2), Lineup.of(fit))
+  expect verdict.findings.is_empty() == (worst_failure(all, 2) is none)
   if not verdict.has_more {
-    expect worst_failure(fit.without(verdict.findings.flat_map(finding => finding.runs)), 2) is none
+    named = verdict.findings.flat_map(finding => finding.suspects(all.net))
+    expect worst_failure(all.without(named), 2) is none
   }
 }
 

@@ -8,6 +8,7 @@ import ./networks
 import ./sample
 import ./survey { Survey }
 import ./surveys { leveled, three_known }
+import ./trial { Trial }
 
 test "a known height that clearly explains the mismatches is named alone" {
   cases: List<(Height, Text)> = [(104.03, "high"), (103.97, "low")]
@@ -122,5 +123,14 @@ test "any one wrong entry is named with all that can't be told from it, and noth
     // Whatever is suspected still counts in the adjustment, just as it was entered.
     expect planner.state.survey.value == current
     expect planner.state.results.fit.adjusted.heights == Adjustment.of(Checks.of(net)).heights
+  }
+}
+
+test "a tried mistake takes the known heights as right" (seed: u64) {
+  current = exact_town(seed)
+  net = current.planned_network()
+  for run in 0..current.runs.size {
+    expect Trial.of(current, run, 10).blamed.map(blamed => Int(blamed))
+      == networks.alike(net, run).filter(suspect => suspect < current.runs.size)
   }
 }

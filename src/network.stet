@@ -50,3 +50,20 @@ pub fn Network.end_node(self, step: Step) -> Size { @node(@end_marker(step)) }
 pub fn Network.ends(self, run: Size) -> (Size, Size) {
   (@node(@links[run].from), @node(@links[run].to))
 }
+
+// Returns the number of a marker's known height among the suspects.
+pub fn Network.suspect(self, marker: Size) -> Size { @links.size + marker }
+
+// Returns the same loops in a network where every suspect is a run, with its own number. A known
+// height is the rise from a new marker at height 0. That run's length means nothing.
+pub fn Network.with_heights_as_runs(self) -> Network {
+  zero = @known.size
+  var tied = Network { known: @known.map(_ => none), links: @links }
+  tied.known.push(0)
+  for marker, height in @known {
+    is_used = height is not none
+    tied.links.push(Link { from: zero, to: marker, meters: 1, rise: height else 0, is_used })
+  }
+
+  tied
+}

@@ -75,7 +75,8 @@ pub const finding_columns: List<ui.TableColumn> = [
 pub fn finding_cell(state: App, row: Size, column: Size) {
   finding = state.results.verdict.findings[row]
   if column == 0 {
-    ui.label(wording.any_of(state.survey.value, finding.runs), style: Look.blamed.style())
+    named = wording.any_of(state.survey.value, finding.runs, finding.markers)
+    ui.label(named, style: Look.blamed.style())
   } else {
     ui.label(finding.mistake_mm.abs().to_fixed(1), align: :right)
   }
@@ -98,13 +99,19 @@ pub fn finding_details(state: App, row: Size) {
 
 fn explanation(current: Survey, finding: Finding) -> Text {
   size = "{finding.mistake_mm.abs().to_fixed(1)} mm"
-  runs = wording.any_of(current, finding.runs)
-  if finding.runs.size > 1 {
-    return "A mistake of about {size} is in one of {finding.runs.size} runs that can't be told apart: {runs}."
+  named = wording.any_of(current, finding.runs, finding.markers)
+  count = finding.markers.size + finding.runs.size
+  if count > 1 {
+    kind = if finding.markers.is_empty() { "runs" } else { "suspects" }
+    return "A mistake of about {size} is in one of {count} {kind} that can't be told apart: {named}."
   }
 
   direction = if finding.mistake_mm > 0.0 { "high" } else { "low" }
-  "The rise of {runs} is about {size} too {direction}. Measure it again, or clear it."
+  if finding.markers.is_empty() {
+    "The rise of {named} is about {size} too {direction}. Measure it again, or clear it."
+  } else {
+    "{named} is about {size} too {direction}. Check it, or free it."
+  }
 }
 
 // What the page of blame says when nothing is blamed.

@@ -44,17 +44,28 @@ test "too high or too low goes by the way that the run was drawn" {
 }
 
 test "a long group says how many runs it has, and how many aren't named" {
-  var planner = Driver(surveys.path_with_mistake(9))
+  ring =
+    street(9, [0], List.filled_by(9, run => (run, (run + 1) % 9, if run == 0 { 1 } else { 0 })))
+  var planner = Driver(ring)
   panel = planner.panel_after("4")
   expect panel.contains("1000.0 mm is in one of 9 runs that can't be told apart: #1 A→B,")
   expect panel.contains("#6 F→G or 3 others.")
+
+  planner = Driver(surveys.path_with_mistake(9))
+  expect planner.panel_after("4").ends_with(
+    "one of 11 suspects that can't be told apart: A's known height, J's known height, #1 A→B, #2 B→C, #3 C→D, #4 D→E or 5 others."
+  )
 }
 
 test "ten mistakes are listed, and the page says if there are more" {
   count = each(1, 10, 11)
-  var planner = Driver(street(2, [0, 1], List.filled(count, (0, 1, 1))))
+
+  // Each section is leveled three times, and one of those is wrong.
+  runs: List<(Size, Size, Height?)> =
+    List.filled_by(3 * count, run => (run / 3, run / 3 + 1, if run % 3 == 0 { 1 } else { 0 }))
+  var planner = Driver(street(count + 1, [0], runs))
   panel = planner.panel_after("4")
-  expect panel.count("A→B 1000.0") == min(count, 10)
+  expect panel.cut_text("─").0.count(" 1000.0") == min(count, 10)
   expect panel.contains("There are more than these 10 mistakes.") == (count == 11)
   expect panel.contains("each is less sure") == (count > 1)
 }
@@ -118,23 +129,20 @@ test "a fixed height is shown as it was entered, however wrong the runs are" (
   }
 }
 
-// The path from A to C is 1 m off, and the run from D to E is 50 mm off.
-fn two_mistakes() -> Driver {
-  Driver(street(5, [0, 2, 3, 4], [(0, 1, 1), (1, 2, 0), (3, 4, -0.05)]))
-}
-
 test "each finding has its own row, details and runs, and Enter goes to its first run" {
-  var planner = two_mistakes()
+  // A to B is leveled twice, and C to D three times.
+  var planner = Driver(street(4, [0], [(0, 1, 1), (0, 1, 0), (2, 3, -0.05), (2, 3, 0), (2, 3, 0)]))
   panel = planner.panel_after("4")
-  expect panel.contains("#1 A→B or #2 B→C 1000.0 #3 D→E 50.0") and panel.contains("one of 2 runs")
+  expect panel.contains("#1 A→B or #2 A→B 1000.0 #3 C→D 50.0") and panel.contains("one of 2 runs")
   expect planner.state.highlighted_runs() == [0, 1]
 
-  expect planner.panel_after("\t").contains("The rise of #3 D→E is about 50.0 mm too low.")
-  expect planner.press("\r\r").contains("Rise of #3 D→E in m")
+  expect planner.panel_after("\t").contains("The rise of #3 C→D is about 50.0 mm too low.")
+  expect planner.press("\r\r").contains("Rise of #3 C→D in m")
 }
 
 test "each loop has its own row, details and runs" {
-  var planner = two_mistakes()
+  // The path from A to C is 1 m off, and the run from D to E is 50 mm off.
+  var planner = Driver(street(5, [0, 2, 3, 4], [(0, 1, 1), (1, 2, 0), (3, 4, -0.05)]))
   panel = planner.panel_after("3")
   expect panel.contains("D→E ! -50.0 6.6 A→B→C ! +1000.0 9.3")
   expect panel.ends_with("A→B→C Runs #1 #2") and planner.state.highlighted_runs() == [0, 1]

@@ -1,4 +1,5 @@
-// Finds the runs that could take the place of several mistakes at once.
+// Finds the runs that could take the place of several mistakes at once. Known heights count as
+// runs here.
 //
 // Suppose that two of a marker's four runs are 50 mm too high. If the marker were 50 mm higher,
 // those would fit, and the other two would be wrong instead. So a run is a *rival* if raising some
@@ -8,8 +9,7 @@
 // After a maximum flow, some minimum cut parts two nodes unless there's room for more flow between
 // them both ways.
 import graph { Graph }
-import ./checks { Checks }
-import ./network { Step }
+import ./network { Network, Step }
 
 data Pipe { from: Size, to: Size, capacity: u32 = 1 }
 
@@ -18,8 +18,7 @@ pub data Doubt { mistakes: List<Size>, rivals: List<Size> }
 
 // `equal` has mistakes of one size, each walked the way that makes it too high. `set_aside` has the
 // runs of all the mistakes. The others are wrong anyway, so it costs nothing to spoil them.
-pub fn Doubt.of(checked: Checks, equal: [Step], set_aside: [Size]) -> Doubt {
-  net = checked.net
+pub fn Doubt.of(net: Network, group_of: [Size?], equal: [Step], set_aside: [Size]) -> Doubt {
   (source, sink) = (net.node_count(), net.node_count() + 1)
   var pipes = List<Pipe>()
   for step in equal {
@@ -28,13 +27,13 @@ pub fn Doubt.of(checked: Checks, equal: [Step], set_aside: [Size]) -> Doubt {
   }
 
   // A mistake's own group is blamed with it anyway, so that's made too wide to cut.
-  blamed_groups = set_aside.map(run => checked.group_of[run])
+  blamed_groups = set_aside.map(run => group_of[run])
   trusted = List
     .filled_by(net.links.size, run => Size(run))
     .filter(run => net.links[run].is_used and not set_aside.has(run))
   for run in trusted {
     (from, to) = net.ends(run)
-    capacity = u32(if blamed_groups.has(checked.group_of[run]) { equal.size + 1 } else { 1 })
+    capacity = u32(if blamed_groups.has(group_of[run]) { equal.size + 1 } else { 1 })
     pipes.push(Pipe { from, to, capacity })
     pipes.push(Pipe { from: to, to: from, capacity })
   }

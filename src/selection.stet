@@ -31,6 +31,15 @@ pub fn App.highlighted_runs(self) -> List<Size> {
   }
 }
 
+// The markers whose known heights the selected row names.
+fn App.named_markers(self) -> List<Size> {
+  if @page is :blame and @row_count() > 0 {
+    @results.verdict.findings[@selected].markers
+  } else {
+    []
+  }
+}
+
 pub fn App.selected_suggestion(self) -> read Suggestion? {
   if @page is :suggest { @suggestions.get(@selected) } else { none }
 }
@@ -63,6 +72,7 @@ pub fn App.move_selection(edit self, rows: Int) {
   if @row_count() == 0 { return }
   @selected = (@selected + rows).clamp(0, @row_count() - 1)
   @cursor = match @page {
+    :blame if @named_markers().first() is some(marker) => @survey.markers.key_at(marker)
     :runs | :loops | :blame => middle(@survey.runs[@highlighted_runs()[0]].route)
     :suggest => middle(@suggestions[@selected].route)
     :heights => @survey.markers.key_at(@selected)

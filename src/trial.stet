@@ -1,4 +1,5 @@
 // Tries a mistake on a plan, by measuring every other run perfectly and seeing what's blamed.
+// No known height explains it better than its own run does, and only the runs are reported.
 import ./adjustment
 import ./blame { Results }
 import ./network { Height }

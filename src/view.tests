@@ -208,19 +208,6 @@ test "the sample has runs of every grade, and its mistake is located" {
   expect planner.state.results.verdict.findings.map(finding => finding.runs) == [[3]]
 }
 
-test "a mistyped known height in the sample isn't blamed on the other one's runs alone" {
-  var town = sample.town()
-  town.set_rise(3, -5.2651)
-  town.fix_height(town.markers.key_at(0), 112.58)
-
-  // A has the runs #1 and #3, and the other known height has #11 and #12.
-  var planner = Driver(town)
-  expect [0, 2, 10, 11].all(run => planner.state.results.verdict.blames(run))
-  expect planner.press("4").contains("× 4 blamed")
-  expect planner.panel_after("")
-    .contains("in one of 3 runs that can't be told apart: #1 A→B, #3 A→D")
-}
-
 // Whole commands, so that random steps get past the prompts.
 const commands = [
   "h", "j", "k", "l", "H", "J", "K", "L", "d", "e", "m", "X", "f", "r", "x", "g", "v", "t", "u",

@@ -14,20 +14,24 @@ pub fn run_name(current: Survey, run: Size) -> Text { route_name(current, curren
 // A run's name with its number, since two runs may join the same markers.
 pub fn run_title(current: Survey, run: Size) -> Text { "#{run + 1} {run_name(current, run)}" }
 
-const max_named_runs = 6
+const max_named = 6
 const no_break_space = "\u{a0}"
 
-// Lists runs as alternatives, as in "#1 A→B, #2 B→C or #3 C→D".
-pub fn any_of(current: Survey, runs: [Size]) -> Text {
-  require not runs.is_empty()
+// Lists the known heights of these markers and then these runs as alternatives, as in "A's known
+// height, #1 A→B or #2 B→C".
+pub fn any_of(current: Survey, runs: [Size], markers: [Size] = []) -> Text {
+  require markers.size + runs.size > 0
 
-  var names = runs.first_items(max_named_runs)
-    .map(run => run_title(current, run).replace(" ", no_break_space))
-  if runs.size > names.size {
-    names.push((runs.size - names.size).with_noun("other", "others"))
+  var names =
+    markers.first_items(max_named).map(marker => "{marker_name(current, marker)}'s known height")
+  for run in runs.first_items(max_named - names.size) {
+    names.push(run_title(current, run).replace(" ", no_break_space))
   }
 
-  last = names.pop() else panic("there's at least one run")
+  unnamed = markers.size + runs.size - names.size
+  if unnamed > 0 { names.push(unnamed.with_noun("other", "others")) }
+
+  last = names.pop() else panic("there's at least one suspect")
   if names.is_empty() { last } else { "{names.join(", ")} or {last}" }
 }
 

@@ -13,6 +13,11 @@ test first_runs {
   9 => "#1 A→B, #2 B→C, #3 C→D, #4 D→E, #5 E→F, #6 F→G or 3 others"
 }
 
+test "known heights count toward the six that are named" {
+  expect any_of(surveys.path_with_mistake(9), [0], [0, 1, 2, 3, 4, 5, 6])
+    .ends_with("E's known height, F's known height or 2 others")
+}
+
 test signed_mm {
   1.26  => "+1.3"
   -1.26 => "-1.3"

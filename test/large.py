@@ -102,6 +102,15 @@ session = Session("ruined.json", saved)
 session.press("4", "more than these 10 mistakes")
 session.quit()
 
+# The same, with exact rises and 900 known heights, of which one is wrong.
+fixed = random.Random(4).sample(range(len(places)), 900)
+saved, _ = survey(places, pairs, set(fixed), {})
+wrong = saved["markers"][fixed[0]]
+wrong["height"] = round(wrong["height"] - 0.03, 4)
+session = Session("known.json", saved)
+session.press("4", f"{wrong['name']}'s known height is about 30.0")
+session.quit()
+
 # One long path between two known heights.
 places = [(x, 0) for x in range(SIDE * SIDE)]
 saved, _ = survey(places, list(zip(places, places[1:])), {0, len(places) - 1}, {7: 5})
@@ -111,10 +120,20 @@ session.press("3", "5000.0")
 session.press("4", f"{len(places) - 1} blamed")
 session.quit()
 
-# The same, leveled twice, with one section wrong both times. Nothing says which. The mistake is
-# spread over all the sections, so it has to be about 21 m before any run is over its limit.
+# The same, leveled twice, with one section wrong both times. One wrong known height explains that.
 sections = list(zip(places, places[1:]))
 saved, _ = survey(places, 2 * sections, {0, len(places) - 1}, {7: 50, len(sections) + 7: 50})
 session = Session("twice.json", saved)
+session.press("4", "50000.0 mm is in")
+session.press("", "one of 2 suspects")
+session.quit()
+
+# The same as a ring, with one known height. Nothing says which section is wrong. The mistake is
+# spread over all of them, so it has to be about 21 m before any run is over its limit.
+half = SIDE * SIDE // 2
+places = [(x, 0) for x in range(half)] + [(x, 1) for x in reversed(range(half))]
+sections = list(zip(places, places[1:] + places[:1]))
+saved, _ = survey(places, 2 * sections, {0}, {7: 50, len(sections) + 7: 50})
+session = Session("ring.json", saved)
 session.press("4", f"{2 * len(sections)} blamed")
 session.quit()
