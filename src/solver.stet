@@ -72,22 +72,40 @@ pub fn Solver.solve(self, take pulls: List<F64>) -> List<F64> {
 // Returns the variance of each weighted sum of adjusted heights. A sum has (node, factor) pairs,
 // whose nodes are in the ground's part.
 pub fn Solver.variances_of_sums(self, sums: [List<(Size, F64)>]) -> List<F64> {
-  // Each sum is passed down as in `solve`, and leaves every node but the ground at 0 for the next.
-  var factors = List.filled(@node_count, 0.0), found = List<F64>()
+  var positions = List<Size?>()
+  positions.grow_to(@node_count, none)
+  for position, eliminated in @order { positions[eliminated.node] = position }
+
+  // A sum is passed down as in `solve`, but only through the few nodes that it reaches. That leaves
+  // all of the factors at 0 for the next one.
+  var factors = List.filled(@order.size, 0.0), reached = Heap<Size>(), found = List<F64>()
   for terms in sums {
-    for (node, factor) in terms { factors[node] += factor }
     var variance = 0.0
-    for Eliminated { node, weight, shares } in @order {
-      if factors[node] == 0.0 { continue }
-      factor = replace(edit factors[node], 0.0)
-      variance += factor * factor / weight
-      for (neighbor, share) in shares { factors[neighbor] += share * factor }
+    pass_down(terms, 1.0, positions, edit factors, edit reached)
+    while reached.pop((a, b) => a < b) is some(position) {
+      factor = replace(edit factors[position], 0.0)
+      variance += factor * factor / @order[position].weight
+      pass_down(@order[position].shares, factor, positions, edit factors, edit reached)
     }
 
     found.push(variance)
   }
 
   found
+}
+
+fn pass_down(
+  shares: [(Size, F64)],
+  factor: F64,
+  positions: [Size?],
+  edit factors: [F64],
+  edit reached: Heap<Size>,
+) {
+  for (node, share) in shares {
+    position = positions[node] else continue
+    before = replace(edit factors[position], factors[position] + share * factor)
+    if before == 0.0 and factors[position] != 0.0 { reached.push(position, (a, b) => a < b) }
+  }
 }
 
 // The variances of adjusted differences in height.
