@@ -44,6 +44,9 @@
   the height entered, minus the height that the measured runs and the other known heights give it.
 - Suspects that can't be told apart are one mistake, which names its known heights first. It names
   up to six suspects, and counts the rest.
+- On pages 3 to 5, a suspected marker has the color of blame. The legend counts only runs.
+- Selecting a mistake on page 4 takes the cursor to its first marker, or else to its first run. Enter
+  opens page 1 on its first run, or else page 5 on its first marker.
 - The grades suppose one mistake at a time. A small mistake in a located run may still be blamed on
   several, if they explain it almost equally well.
 - Mistakes of one size are also blamed on any other suspects that could take their place together,

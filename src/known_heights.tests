@@ -3,6 +3,7 @@ import random
 import ./adjustment { Adjustment }
 import ./checks { Checks }
 import ./driver { Driver }
+import ./grid { Square }
 import ./network { Height }
 import ./networks
 import ./sample
@@ -72,6 +73,56 @@ test "a long line that misses its known height is blamed on the heights, though 
   )
 }
 
+const c_square = Square { x: 4, y: 0 }
+
+test "a suspected marker has the color of blame on pages 3 to 5, with or without the cursor" {
+  page = each(1..=5)
+  var planner = Driver(three_known(104.03))
+  _ = planner.press("4" + each("", "j") + "{page}")
+  blamed = planner.map_styles()
+    .filter_map((square, style) => if style.color == :magenta { some(square) } else { none })
+  expect blamed == if page >= 3 { [c_square] } else { List<Square>() }
+}
+
+test "the cursor and the row of a suspected marker go together" {
+  var planner = Driver(three_known(104.03, first_rise: 1.1))
+  _ = planner.press("4\t")
+  expect planner.state.cursor == c_square
+
+  // #1 passes through C, but C's row stays selected there, even on the way back.
+  _ = planner.press("jk")
+  expect planner.state.selected == 1
+
+  // Here the wrong run is far from C.
+  planner =
+    Driver(leveled([100, 100, 100.03], [(0, 1, 0), (0, 1, 0), (0, 1, 1), (2, 0, 0), (2, 1, 0)]))
+  expect planner.panel_after("4").contains("The rise of #3 A→B")
+  expect planner.panel_after("lll").contains("C's known height is about 30.0 mm too high.")
+}
+
+test "Enter on a row with no run opens the heights at its marker, which can then be freed" {
+  var planner = Driver(three_known(104.03))
+  panel = planner.panel_after("4" + each("", "jh", "hh") + "\r")
+  expect planner.state.page is :heights and planner.state.selected == 2
+  expect panel.contains("C 104.0300 fixed D 101.0100")
+
+  expect planner.panel_after("\r\x15\r").contains("C 104.0000 1.7 D 101.0000")
+  expect planner.panel_after("4").starts_with("No run stands out")
+  expect planner.panel_after("u").contains("C's known height is about 30.0 mm too high.")
+}
+
+test "a row with known heights and runs leads to its first run, and not to one at the marker" {
+  // #1 is a spur from A. #2 and #3 make the path from C to A.
+  var planner = Driver(leveled([100, none, 102.03, none], [(0, 3, 0), (1, 2, 1), (0, 1, 1)]))
+  _ = planner.press("4")
+  expect planner.state.cursor == Square { x: 0, y: 0 }
+
+  key = each("\r", "1", "v", "r")
+  _ = planner.press(key)
+  expect planner.state.page is :runs and planner.state.selected == 1
+  expect planner.state.cursor == Square { x: if key == "\r" { 3 } else { 0 }, y: 0 }
+}
+
 // A hilly town with more known heights than usual. It's measured exactly, or not at all in places.
 fn exact_town(seed: u64) -> Survey {
   var made = surveys.town(seed), rng = random.new(~seed)
@@ -116,8 +167,11 @@ test "any one wrong entry is named with all that can't be told from it, and noth
       expect planner.state.results.verdict.blames(run) == expected.has(run)
     }
 
-    for i, marker in current.markers.values() {
-      expect panel.contains("{marker.name}'s known height") == expected.has(current.runs.size + i)
+    styles = planner.map_styles()
+    for i, square in current.markers.keys() {
+      is_expected = expected.has(current.runs.size + i)
+      expect panel.contains("{current.markers[square].name}'s known height") == is_expected
+      if is_expected { expect styles[square].color == :magenta }
     }
 
     // Whatever is suspected still counts in the adjustment, just as it was entered.

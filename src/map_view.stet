@@ -25,6 +25,11 @@ pub fn paint(edit frame: Frame, state: App) {
   }
 
   draw_runs(edit map, state)
+  if state.page.shows_results {
+    suspected = state.results.verdict.markers().map(marker => state.survey.markers.key_at(marker))
+    map.color_symbols(suspected, Look.blamed.color)
+  }
+
   for square, marker in state.survey.markers {
     map.draw_symbol(square, symbol(marker), Style { bold: true })
   }

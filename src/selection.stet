@@ -61,10 +61,13 @@ fn App.accept_suggestion(edit self) {
 // The first run of the selected row stays selected on the page of runs.
 pub fn App.open_page(edit self, page: Page) {
   run = @highlighted_runs().first()
+
+  // The cursor may be at a known height that the row names, where other runs pass.
+  keeps_run = page is :runs and run is not none and @has_cursor(@named_markers())
   @page = page
   @refresh_suggestions()
   @selected = if page is :runs { run else 0 } else { 0 }
-  if page is :suggest | :blame { @move_selection(0) } else { @select_at_cursor() }
+  if page is :suggest | :blame { @move_selection(0) } else if not keeps_run { @select_at_cursor() }
 }
 
 // Moves the selection down the list, or up if `rows` is negative, and takes the cursor there.
@@ -84,6 +87,7 @@ fn middle(route: [Square]) -> Square { route[route.size / 2] }
 // Where several rows pass under the cursor, the one that's already selected stays so.
 fn App.select_at_cursor(edit self) {
   if @highlighted_runs().any(run => @is_under_cursor(run)) { return }
+  if @has_cursor(@named_markers()) { return }
   found = match @page {
     :runs => @survey.runs.find_where(run => run.route.has(@cursor))
     :suggest => none
@@ -91,7 +95,7 @@ fn App.select_at_cursor(edit self) {
       around => around.steps.any(step => @is_under_cursor(step.run))
     )
     :blame => @results.verdict.findings.find_where(
-      finding => finding.runs.any(run => @is_under_cursor(run))
+      finding => @has_cursor(finding.markers) or finding.runs.any(run => @is_under_cursor(run))
     )
     :heights => @survey.markers.position(@cursor)
   }
@@ -100,6 +104,10 @@ fn App.select_at_cursor(edit self) {
 }
 
 fn App.is_under_cursor(self, run: Size) -> Bool { @survey.runs[run].route.has(@cursor) }
+
+fn App.has_cursor(self, markers: [Size]) -> Bool {
+  markers.any(marker => @survey.markers.key_at(marker) == @cursor)
+}
 
 // Returns the run that a command applies to. From another page, the command only leads to the page
 // of runs, so that it never changes a run that the user hasn't seen selected.
@@ -115,6 +123,12 @@ pub fn App.activate(edit self) {
   match @page {
     :runs => @enter_rise()
     :suggest => @accept_suggestion()
+    :blame if not @named_markers().is_empty() => {
+      page: Page = if @highlighted_runs().is_empty() { :heights } else { :runs }
+      @move_selection(0)
+      @open_page(page)
+      @move_selection(0)
+    }
     :loops | :blame => @open_page(:runs)
     :heights => {
       @move_selection(0)
