@@ -39,7 +39,8 @@
 - A mismatch counts as a mistake beyond 3.29 standard errors, which chance exceeds once in a thousand
   tests. The limit is the same at every size, so a network with thousands of runs will raise a few
   false alarms.
-- A blamed run stays in the adjustment until it's corrected or cleared, and page 5 warns of that.
+- A blamed run stays in the adjustment until it's corrected or cleared, and a suspected known height
+  until it's changed or freed. Page 5 warns of each, whichever marker is selected.
 - A known height is a suspect just as a run is, if measured runs join it to another. Its mistake is
   the height entered, minus the height that the measured runs and the other known heights give it.
 - Suspects that can't be told apart are one mistake, which names its known heights first. It names

@@ -123,6 +123,26 @@ test "a row with known heights and runs leads to its first run, and not to one a
   expect planner.state.cursor == Square { x: if key == "\r" { 3 } else { 0 }, y: 0 }
 }
 
+test "the heights warn that a suspected one still counts, whichever marker is selected" {
+  (c, first_rise): (Height, Height) = (each(104, 104.03), each(1, 1.1))
+
+  // E hangs on an unchecked run, so its details are the longest.
+  var current = three_known(c, first_rise)
+  for x in 7..=8 { current.add_road(Square { x, y: 0 }) }
+  current.add_marker(Square { x: 8, y: 0 }, "E")
+  current.add_run(List.filled_by(3, i => Square { x: 6 + i, y: 0 }))
+  current.set_rise(6, 0)
+
+  marker = each(0..5)
+  var planner = Driver(current)
+  panel = planner.panel_after("5" + "\t".repeat(marker))
+  expect panel.contains("Blamed runs count in the adjustment") == (first_rise != 1)
+  expect panel.contains(
+    "A suspected known height stays fixed, and counts in the adjustment, until it's changed or freed."
+  ) == (c != 104)
+  expect panel.ends_with("It rests on #7 D→E, which is unchecked.") == (marker == 4)
+}
+
 // A hilly town with more known heights than usual. It's measured exactly, or not at all in places.
 fn exact_town(seed: u64) -> Survey {
   var made = surveys.town(seed), rng = random.new(~seed)

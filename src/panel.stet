@@ -42,7 +42,8 @@ fn page(state: App, columns: [ui.TableColumn], cell: fn(App, Size, Size), detail
   )
 
   ui.separator()
-  ui.column(height: :fixed(detail_rows), () => details(state, state.selected))
+  extra_rows = if state.page is :heights { results.extra_height_rows(state) } else { 0 }
+  ui.column(height: :fixed(detail_rows + extra_rows), () => details(state, state.selected))
 }
 
 fn when_empty(state: App) -> Text {

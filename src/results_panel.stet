@@ -3,7 +3,7 @@ import extra/term_ui as ui
 import extra/tui { Style }
 import ./adjustment
 import ./app { App }
-import ./blame { Finding }
+import ./blame { Finding, Results }
 import ./looks { Look }
 import ./loops { Loop }
 import ./network { Network }
@@ -155,13 +155,27 @@ pub fn height_cell(state: App, marker: Size, column: Size) {
   }
 }
 
+// Why the heights can't be relied on yet.
+table Warning      | text: Str {
+  blamed_run       | "Blamed runs count in the adjustment until they're corrected or cleared."
+  suspected_height | "A suspected known height stays fixed, and counts in the adjustment, until it's changed or freed."
+}
+
+fn warnings(results: Results) -> List<Warning> {
+  findings = results.verdict.findings
+  var found = List<Warning>()
+  if findings.any(finding => not finding.runs.is_empty()) { found.push(:blamed_run) }
+  if findings.any(finding => not finding.markers.is_empty()) { found.push(:suspected_height) }
+  found
+}
+
+// Two warnings take one more row than the details have to spare.
+pub fn extra_height_rows(state: App) -> Size {
+  if warnings(state.results.value).size > 1 { 1 } else { 0 }
+}
+
 pub fn height_details(state: App, marker: Size) {
-  if not state.results.verdict.findings.is_empty() {
-    ui.text(
-      "Blamed runs count in the adjustment until they're corrected or cleared.",
-      style: Look.blamed.style(),
-    )
-  }
+  for warning in warnings(state.results.value) { ui.text(warning.text, style: Look.blamed.style()) }
 
   fit = state.results.fit
   ui.label(wording.marker_name(state.survey.value, marker), style: Style { bold: true })
