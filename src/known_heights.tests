@@ -66,7 +66,7 @@ test "a long line that misses its known height is blamed on the heights, though 
   (heights[0], heights[20]) = (100, 120.09)
   var planner = Driver(leveled(heights, List.filled_by(40, run => (run / 2, run / 2 + 1, 1))))
   screen = planner.press("4")
-  expect screen.contains("× 0 blamed") and screen.contains("4 Blame!")
+  expect screen.contains("× 0 blamed") and screen.contains("3 Loops!  4 Blame!")
   expect planner.state.row_count() == 1
   expect planner.panel_after("").ends_with(
     "90.0 mm is in one of 2 suspects that can't be told apart: A's known height or U's known height."

@@ -161,3 +161,29 @@ test "Enter fixes the height of the selected marker, wherever the cursor is" {
   _ = planner.press("5\tjj\r7\r")
   expect planner.state.survey.markers.values().map(marker => marker.height) == [0, 7]
 }
+
+// A ring from A to T and back, with each section leveled twice. Each rise is off by `drift`.
+fn drifting_ring(drift: Height) -> Driver {
+  var heights: List<Height?> = [100]
+  heights.grow_to(20, none)
+  Driver(surveys.leveled(heights, List.filled_by(40, run => {
+    level: Height = if run < 20 { 1 } else { -1 }
+    (run / 2, (run / 2 + 1) % 20, level + drift)
+  })))
+}
+
+const loop_warning =
+  "A loop is over its limit, so the heights may be worse than their standard errors say."
+
+test "a loop that's over its limit marks the title and the heights, though nothing is blamed" {
+  is_over = each(true, false)
+  var planner = drifting_ring(if is_over { 0.0045 } else { 0 })
+  expect planner.panel_after("3\x1b[6~\x1b[6~").contains("! +90.0 29.4") == is_over
+  screen = planner.press("")
+  expect screen.contains("3 Loops!") == is_over and screen.contains("4 Blame ")
+  expect screen.contains("× 0 blamed")
+
+  expect planner.panel_after("5\x1b[5~\x1b[5~").contains("{loop_warning} A This height") == is_over
+  panel = planner.panel_after("\x1b[6~")
+  expect panel.contains("K 110.0000") and panel.contains("{loop_warning} K Adjusted") == is_over
+}
