@@ -1,5 +1,7 @@
+import random
 import ./driver { Driver }
 import ./network { Height }
+import ./survey { Survey }
 import ./surveys { street }
 
 // Repeats of one run of 1 km, from a known height to B.
@@ -186,4 +188,48 @@ test "a loop that's over its limit marks the title and the heights, though nothi
   expect planner.panel_after("5\x1b[5~\x1b[5~").contains("{loop_warning} A This height") == is_over
   panel = planner.panel_after("\x1b[6~")
   expect panel.contains("K 110.0000") and panel.contains("{loop_warning} K Adjusted") == is_over
+}
+
+// A ring whose errors are about as large as chance allows, and lean one way. So a loop may be over
+// its limit or not, and runs or known heights may be blamed or not.
+fn doubtful_ring(seed: u64) -> Survey {
+  var rng = random.new(seed), runs = List<(Size, Size, Height?)>()
+  (markers, drift) = (3 + rng.below(6), rng.below(101) - 50)
+  for from in 0..markers {
+    for _ in 0..1 + rng.below(3) {
+      runs.push((from, (from + 1) % markers, Height.units(drift + rng.below(41) - 20)))
+    }
+  }
+
+  heights: List<Height?> =
+    List.filled_by(markers, marker => if marker == 0 or rng.below(8) == 0 { 100 } else { none })
+  surveys.leveled(heights, runs)
+}
+
+test "whenever page 3 flags a loop, so does every title, and no height is without a warning" (
+  seed: u64,
+  rows: u8,
+) {
+  current = doubtful_ring(seed)
+  var planner = Driver(current, (80, 40))
+  loop_list = planner.panel_after("3")
+  is_over = loop_list.contains("! +") or loop_list.contains("! -")
+  for page in 1..=5 {
+    expect planner.press("{page}").contains("3 Loops!") == is_over
+  }
+
+  is_blamed = planner.press("\x1b[5~").contains("4 Blame!")
+  for _ in 0..current.markers.size {
+    panel = planner.panel_after("")
+    expect panel.contains(loop_warning) == (is_over and not is_blamed)
+    expect panel.contains(" in the adjustment") == is_blamed
+    _ = planner.press("\t")
+  }
+
+  // On a short screen, the heights give way before the warning does.
+  var short = Driver(current, (80, rows % 24))
+  shown = short.panel_after("5")
+  if is_over and shown.contains("100.0000") {
+    expect shown.contains(loop_warning) or shown.contains(" in the adjustment")
+  }
 }
