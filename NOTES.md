@@ -1,9 +1,7 @@
 # Notes
 
 ## Open questions
-- **Should a loop that's over its limit blame its runs, when none of them stands out?** It doesn't.
-  So a line of twenty 1 km sections, each leveled twice, can miss its known height by 90 mm with
-  nothing blamed. Pages 3 and 4 say that a loop is over its limit, but the title and page 5 don't.
+None.
 
 ## Rules that must always hold
 1. A run that belongs to no loop, and to no path between known heights, is marked unchecked. No
@@ -18,6 +16,7 @@
 8. When one known height is the only mistake, and is well over its limit, it's named, together with
    every known height and run that can't be told from it.
 9. Suspecting a known height never changes it, or any adjusted height.
+10. While a listed loop is over its limit, page 5 never shows heights without a warning.
 
 ## Other rules
 - The planner draws the map, on a grid of squares.
@@ -36,6 +35,8 @@
 - Pages 1 and 2 grade the whole plan. The others go by the measured runs alone.
 - A marker has no height unless measured runs connect it to a known one.
 - The loops that are listed are an independent set of small ones. Every other is a combination of them.
+- A loop that's over its limit blames nothing by itself. It puts `3 Loops!` in the title, and if
+  nothing is blamed, page 5 warns of it. A failed save's message still takes the whole title's place.
 - A mismatch counts as a mistake beyond 3.29 standard errors, which chance exceeds once in a thousand
   tests. The limit is the same at every size, so a network with thousands of runs will raise a few
   false alarms.

@@ -21,7 +21,8 @@ Move with the arrows or `hjkl`. Press `?` for all of the keys, `u` to undo and `
 3. **Measure.** On page `1`, press Enter and type a run's rise. For A→B that's B's height minus A's,
    in meters.
 4. **Read the results.** Page `3` has the loops, `4` the blame and `5` the heights. These are
-   adjusted by least squares, with each run weighted by one over its length.
+   adjusted by least squares, with each run weighted by one over its length. The title shows
+   `3 Loops!` while a loop is over its limit, and `4 Blame!` while anything is blamed.
 
 | Run | Grade | A mistake in it |
 |-|-|-|

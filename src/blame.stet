@@ -3,7 +3,7 @@
 // and the rest are tested again.
 import ./adjustment { Adjustment, keeps_fixed_heights }
 import ./checks { Checks }
-import ./loops { are_alike }
+import ./loops { Loop, are_alike }
 import ./network { Network, Step }
 import ./rivals { Doubt }
 import ./survey { Accuracy }
@@ -25,6 +25,21 @@ pub fn standard_error_mm(accuracy: Accuracy, meters: F64) -> F64 {
 // The largest mismatch that chance explains in a loop of this length.
 pub fn tolerance_mm(accuracy: Accuracy, meters: F64) -> F64 {
   limit * standard_error_mm(accuracy, meters)
+}
+
+pub data Closure { mismatch_mm: F64, tolerance_mm: F64 }
+
+pub fn Closure.of(net: Network, around: Loop, accuracy: Accuracy) -> Closure {
+  Closure {
+    mismatch_mm: adjustment.to_mm(adjustment.mismatch(net, around)),
+    tolerance_mm: tolerance_mm(accuracy, F64(around.meters(net))),
+  }
+}
+
+pub fn Closure.is_over(self) -> Bool { @mismatch_mm.abs() > @tolerance_mm }
+
+pub fn is_any_loop_over(checked: Checks, accuracy: Accuracy) -> Bool {
+  checked.loops.any(around => Closure.of(checked.net, around, accuracy).is_over())
 }
 
 // A group is tested as one loop, made of its own runs and the rest of the network. `suspect` is its
@@ -249,12 +264,19 @@ pub type Results {
   pub readonly fit: Fit,
   pub readonly accuracy: Accuracy,
   pub readonly verdict: Verdict,
+  pub readonly has_loop_over_limit: Bool,
 }
+  claim @has_loop_over_limit == is_any_loop_over(@fit.checks, @accuracy)
   claim every finding in @verdict.findings { is_fair(@fit.checks, finding.runs) }
 
 pub fn Results.of(take net: Network, accuracy: Accuracy) -> Results {
   claim result.fit.checks.net == old net and result.accuracy == accuracy
 
   fit = Fit.of(net)
-  Results { verdict: Verdict.of(fit, accuracy), fit, accuracy }
+  Results {
+    verdict: Verdict.of(fit, accuracy),
+    has_loop_over_limit: is_any_loop_over(fit.checks, accuracy),
+    fit,
+    accuracy,
+  }
 }

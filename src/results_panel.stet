@@ -1,9 +1,8 @@
 // The pages that show what the measurements say: loops, blame and heights.
 import extra/term_ui as ui
 import extra/tui { Style }
-import ./adjustment
 import ./app { App }
-import ./blame { Finding, Results }
+import ./blame { Closure, Finding, Results }
 import ./looks { Look }
 import ./loops { Loop }
 import ./network { Network }
@@ -26,18 +25,6 @@ fn loop_name(current: Survey, net: Network, around: Loop) -> Text {
   name
 }
 
-data Closure { mismatch_mm: F64, tolerance_mm: F64 }
-
-fn Closure.of(state: App, around: Loop) -> Closure {
-  net = state.results.fit.checks.net
-  Closure {
-    mismatch_mm: adjustment.to_mm(adjustment.mismatch(net, around)),
-    tolerance_mm: blame.tolerance_mm(state.survey.accuracy, F64(around.meters(net))),
-  }
-}
-
-fn Closure.is_over(self) -> Bool { @mismatch_mm.abs() > @tolerance_mm }
-
 pub fn loop_cell(state: App, row: Size, column: Size) {
   checked = state.results.fit.checks
   around = checked.loops[row]
@@ -45,7 +32,7 @@ pub fn loop_cell(state: App, row: Size, column: Size) {
     return ui.label(loop_name(state.survey.value, checked.net, around))
   }
 
-  closure = Closure.of(state, around)
+  closure = Closure.of(checked.net, around, state.results.accuracy)
   if column == 2 {
     return ui.label(closure.tolerance_mm.to_fixed(1), align: :right)
   }
@@ -57,7 +44,7 @@ pub fn loop_cell(state: App, row: Size, column: Size) {
 pub fn loop_details(state: App, row: Size) {
   net = state.results.fit.checks.net
   around = state.results.fit.checks.loops[row]
-  closure = Closure.of(state, around)
+  closure = Closure.of(net, around, state.results.accuracy)
   (start, end) = around.end_markers(net)
   kind = if start == end { "Loop" } else { "Path between known heights" }
   judgment = if closure.is_over() { "more than chance explains" } else { "which chance explains" }
@@ -120,7 +107,7 @@ pub fn all_clear(state: App) -> Text {
   if checked.loops.is_empty() { return "No loop is measured yet, so no mistake could show." }
 
   var sentences: List<Text> = ["No run stands out as a mistake."]
-  if checked.loops.any(around => Closure.of(state, around).is_over()) {
+  if state.results.has_loop_over_limit {
     sentences.push("But a loop is over its limit, so the errors may be spread over several runs.")
   }
 
@@ -159,13 +146,18 @@ pub fn height_cell(state: App, marker: Size, column: Size) {
 table Warning      | text: Str {
   blamed_run       | "Blamed runs count in the adjustment until they're corrected or cleared."
   suspected_height | "A suspected known height stays fixed, and counts in the adjustment, until it's changed or freed."
+  loop_over_limit  | "A loop is over its limit, so the heights may be worse than their standard errors say."
 }
 
 fn warnings(results: Results) -> List<Warning> {
+  // **Warned.** While a listed loop is over its limit, the heights have a warning.
+  claim if blame.is_any_loop_over(results.fit.checks, results.accuracy) { result.size > 0 }
+
   findings = results.verdict.findings
   var found = List<Warning>()
   if findings.any(finding => not finding.runs.is_empty()) { found.push(:blamed_run) }
   if findings.any(finding => not finding.markers.is_empty()) { found.push(:suspected_height) }
+  if found.is_empty() and results.has_loop_over_limit { found.push(:loop_over_limit) }
   found
 }
 

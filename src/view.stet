@@ -53,12 +53,7 @@ fn title_bar(state: App) {
     ui.label(" Height Survey Loops")
     ui.spacer()
     for page in Page.all {
-      alert = if page is :blame and not state.results.verdict.findings.is_empty() {
-        "!"
-      } else {
-        ""
-      }
-
+      alert = if has_alert(state, page) { "!" } else { "" }
       style = Style {
         bold: page == state.page,
         underline: page == state.page,
@@ -68,6 +63,14 @@ fn title_bar(state: App) {
       ui.label(" {Int(page) + 1} {page.title}{alert} ", style: style)
     }
   })
+}
+
+fn has_alert(state: App, page: Page) -> Bool {
+  match page {
+    :loops => state.results.has_loop_over_limit
+    :blame => not state.results.verdict.findings.is_empty()
+    :runs | :suggest | :heights => false
+  }
 }
 
 fn map_pane(edit state: App) {
