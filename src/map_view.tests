@@ -123,3 +123,14 @@ test "every run shows on the map, unless more urgent ones cover it" (seed: u64) 
     }
   }
 }
+
+test "the legend is whole at 80 columns, with counts in the thousands" {
+  var current = surveys.street(2, [0], List.filled(2000, (0, 1, none)))
+  for run in 0..1000 { current.set_rise(run, 1) }
+
+  var planner = Driver(current)
+  legend = planner.press("4").lines()[21]
+  for count in ["0 unchecked", "0 caught", "1000 located", "0 blamed", "1000 unmeasured"] {
+    expect legend.contains(" {count}")
+  }
+}
