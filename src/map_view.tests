@@ -134,3 +134,19 @@ test "the legend is whole at 80 columns, with counts in the thousands" {
     expect legend.contains(" {count}")
   }
 }
+
+test "the legend has every count and its word, at any width that could hold them" (
+  seed: u64,
+  spare_columns: u8,
+) {
+  current = measured_town(seed)
+  var wide = Driver(current, (200, 24))
+  for page in ["1", "4"] {
+    words = wide.press(page).lines()[21].words().map(word => copy word)
+    counts = words[1..].join(" ")
+    expect words.size == if page == "1" { 10 } else { 16 }
+
+    var narrow = Driver(current, (tui.display_width(counts) + spare_columns % 20, 24))
+    expect narrow.press(page).lines()[21].words().list().join(" ").ends_with(counts)
+  }
+}

@@ -38,12 +38,12 @@ def survey(places, pairs, fixed, errors):
 
 
 class Session:
-    def __init__(self, name, saved):
+    def __init__(self, name, saved, columns=120):
         self.name = name
         with open(name, "w") as file:
             json.dump(saved, file)
         self.keyboard, terminal = pty.openpty()
-        fcntl.ioctl(terminal, termios.TIOCSWINSZ, struct.pack("4H", 40, 120, 0, 0))
+        fcntl.ioctl(terminal, termios.TIOCSWINSZ, struct.pack("4H", 40, columns, 0, 0))
         self.program = subprocess.Popen([os.environ["PROGRAM"], name], stdin=terminal, stdout=terminal)
         os.close(terminal)
         self.wait_for("Height Survey Loops")
@@ -136,4 +136,18 @@ sections = list(zip(places, places[1:] + places[:1]))
 saved, _ = survey(places, 2 * sections, {0}, {7: 50, len(sections) + 7: 50})
 session = Session("ring.json", saved)
 session.press("4", f"{2 * len(sections)} blamed")
+session.quit()
+
+# The widest legend that 20,000 runs can have: one count of five digits, and four of four.
+spur = [((x, 0), (x + 1, 0)) for x in range(1000)]
+pairs = spur + 16_000 * spur[:1] + 1000 * [((0, 0), (0, 1))]
+for y in (2, 4):
+    ring = [(x, y) for x in range(500)] + [(x, y + 1) for x in reversed(range(500))]
+    pairs += zip(ring, ring[1:] + ring[:1])
+places = sorted({place for pair in pairs for place in pair})
+saved, _ = survey(places, pairs, {0}, {len(pairs) - 1: 5})
+for run in saved["runs"][1000:17_000]:
+    del run["rise"]
+session = Session("legend.json", saved, columns=80)
+session.press("4", "1000 unchecked ━ 1000 caught ═ 1000 located × 1000 blamed ┄ 16000 unmeasured")
 session.quit()
