@@ -32,6 +32,8 @@ None.
   change that.
 - Markers and the cursor are drawn over runs. If they cover the whole of a run, they take its color.
   On a screen without color, such a run shows only in the list and the legend.
+- The legend's counts and words are whole at 80 columns, for up to 20,000 runs. Where there isn't
+  room, it drops its heading and closes up.
 - Pages 1 and 2 grade the whole plan. The others go by the measured runs alone.
 - A marker has no height unless measured runs connect it to a known one.
 - The loops that are listed are an independent set of small ones. Every other is a combination of them.

@@ -119,8 +119,9 @@ pub fn on_page(state: App) -> List<Look> {
 const in_results: List<Look> = [:unchecked, :caught, :located, :blamed, :unmeasured]
 const in_plan: List<Look> = [:unchecked, :caught, :located]
 
-// Shows each look of the open page, with how many runs have it.
-pub fn legend(state: App) -> List<Run> {
+// Shows each look of the open page, with how many runs have it. If there isn't room, the heading
+// and the spacing give way, which leaves 78 columns at most for 20,000 runs.
+pub fn legend(state: App, columns: Size) -> List<Run> {
   run_looks = on_page(state)
   (heading, shown) = if state.page.shows_results {
     ("Measured:", in_results)
@@ -128,8 +129,12 @@ pub fn legend(state: App) -> List<Run> {
     ("Plan:", in_plan)
   }
 
-  [Run { text: heading }] + shown.map(look => Run {
-    text: " {look.line.across()} {run_looks.count(other => other == look)} {look.name} ",
+  counts = shown.map(look => Run {
+    text: "{look.line.across()} {run_looks.count(other => other == look)} {look.name}",
     style: look.style(),
   })
+
+  roomy = [Run { text: heading }] + counts.map(count => Run { ..count, text: " {count.text} " })
+  if roomy.sum(part => tui.display_width(part.text)) <= columns { return roomy }
+  counts[..1] + counts[1..].map(count => Run { ..count, text: " {count.text}" })
 }

@@ -35,7 +35,10 @@ pub fn show(edit state: App) {
     ui.column(width: :fixed(panel_columns), () => panel.show(state))
   })
 
-  ui.styled_text(looks.legend(state), wraps: false)
+  ui.with_size(height: :fixed(1), (columns, _) => {
+    ui.styled_text(looks.legend(state, columns), wraps: false)
+  })
+
   ui.label(state.notice, style: Style { color: :yellow, bold: true })
   input_line(edit state)
 }
