@@ -52,7 +52,8 @@ no mistake at all. The screen waits while it works.
 
 Chance raises about one false alarm in a thousand runs, and looking into those is what takes the
 time. With exact rises, the larger grid takes about a second. A mistake that's well over its limit is
-still listed first. Many known heights make it slower: with 900 of them, it takes about 15 s.
+still listed first. Many known heights make it slower: with 900 of them, it takes from 15 s to a
+minute, depending on where they are.
 
 ## What's proved
 A loop here includes a path between known heights.
@@ -66,7 +67,10 @@ A loop here includes a path between known heights.
   several mistakes could as well be in another set of runs.
 - The map and its legend are given that grade or blame for each run. Drawing them is only tested,
   and so are the lists beside the map, and the blame that a trial adds to it.
-- Adjustment returns every fixed height exactly as it was entered. Printing it is only tested.
+- Adjustment returns every fixed height exactly as it was entered, even one that's suspected.
+  Printing it is only tested, and so is all of the blame of known heights.
+- While any listed loop is over its limit, page 5 is given a warning to show. Working out a loop's
+  mismatch and limit is only tested, and so is drawing the warning and the title's mark.
 - Every run follows roads from one marker to another, even in a file that was edited by hand.
 - Removing a run or a marker leaves the runs that remain as they were, and removes no others than
   that run, or those that end at the marker.
@@ -82,14 +86,18 @@ never panics.
 - That the search for loops passes its check, on random networks and large ones.
 - Adjusted heights and their standard errors, against slow models on small random networks, and that
   no marker of a larger one could move and fit better.
-- Which runs are blamed, each mistake's size and sign, and each loop's mismatch and limit. The blame
-  for two mistakes is compared with every possible explanation, and for more it's tried on examples.
+- Which runs and known heights are blamed, each mistake's size and sign, and each loop's mismatch and
+  limit. The blame for one or two mistakes is compared with every possible explanation, and for more
+  it's tried on examples.
+- That suspecting a known height changes no adjusted height, and no tried mistake's result.
 - That each suggestion does what it says, by adding it, and which are listed in what order.
-- The color of every road on every page, against a model, and what each page says.
+- The color of every road on every page, against a model, what each page says, and that the legend
+  is whole.
 - The keys, and undo.
 - Saving, with a failing disk, a kill, Ctrl-Z, two copies at once, and a file that's unreadable or
   that someone else has changed.
-- Surveys of 10,000 markers, with exact rises, ordinary errors and a mistake in every run.
+- Surveys of 10,000 markers, with exact rises, ordinary errors, a mistake in every run and one wrong
+  known height among 900.
 
 ## The code
 | In src/ | What it has |
