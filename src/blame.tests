@@ -234,16 +234,28 @@ test "two large mistakes blame every suspect of every smallest explanation" (see
   }
 }
 
+// Whether nothing fails, once some one suspect of each finding is set aside along with `chosen`.
+fn can_explain(all: Lineup, findings: [Finding], chosen: [Size]) -> Bool {
+  first = findings.first() else return worst_failure(all.without(chosen), 2) is none
+  first.suspects(all.net)
+    .any(suspect => not chosen.has(suspect) and can_explain(all, findings[1..], chosen + [suspect]))
+}
+
+fn expect_explained(take net: Network) {
+  fit = Fit.of(net)
+  (verdict, all) = (Verdict.of(fit, 2), Lineup.of(fit))
+  expect verdict.findings.is_empty() == (worst_failure(all, 2) is none)
+  expect verdict.has_more or can_explain(all, verdict.findings, [])
+}
+
 test "any number of mistakes ends in a verdict that explains them, or says there are more" (
   seed: u64,
 ) {
-  fit = Fit.of(networks.arbitrary(seed))
-  (verdict, all) = (Verdict.of(fit, 2), Lineup.of(fit))
-  expect verdict.findings.is_empty() == (worst_failure(all, 2) is none)
-  if not verdict.has_more {
-    named = verdict.findings.flat_map(finding => finding.suspects(all.net))
-    expect worst_failure(all.without(named), 2) is none
-  }
+  expect_explained(networks.arbitrary(seed))
+}
+
+test "a verdict explains the mismatches, even where its other suspects are needed as evidence" {
+  expect_explained(networks.arbitrary(758330796899129182))
 }
 
 test "among honest errors, false alarms are rare and the guilty run is seldom cleared" {
