@@ -98,16 +98,30 @@ test "ties come first and then checks, and each kind goes by its gain for its le
   }
 }
 
-test "a repeat that would help is suggested, by a way that's no longer" (seed: u64) {
-  current = town(seed)
+fn expect_repeats_suggested(current: Survey) {
   routes = best(current, plan_of(current)).map(suggestion => suggestion.route)
   for run in current.runs {
     ends = Set.of([run.start(), run.end()])
     lengths = routes
       .filter(route => Set.of([route[0], route[route.size - 1]]) == ends)
       .map(route => route.size)
-    expect lengths == if worth(current, run.route) is none { List<Int>() } else { [run.route.size] }
+    repeat = worth(current, run.route)
+    if lengths.is_empty() and routes.size == 20 and repeat is some((kind, gain)) {
+      // The list is full, so the repeat may be left out if it's no better than the last one.
+      (last_kind, last_gain) = worth(current, routes[19]) else panic("a suggestion doesn't help")
+      expect last_kind < kind or (last_kind == kind and last_gain >= gain - 1e-9)
+    } else {
+      expect lengths == if repeat is none { List<Int>() } else { [run.route.size] }
+    }
   }
+}
+
+test "a repeat that would help is suggested, by a way that's no longer" (seed: u64) {
+  expect_repeats_suggested(town(seed))
+}
+
+test "a repeat is only left out of a full list for better runs" {
+  expect_repeats_suggested(town(2282134409552453553))
 }
 
 test "a long tie comes before a short check, and that before a short run that locates" {
