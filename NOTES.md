@@ -82,6 +82,5 @@ None.
 - After a reading that changed anything, page 1 opens on the run that changed first, and one undo
   takes it all back. Any other reading leaves the page, the selection, undo and redo alone.
 - A bad book's message names its first faulty line. A fault in a whole measurement, such as its
-  total, its end or the lack of a road, is on its last line, except that a length that's too great
-  is on the line that makes it so. A row with a line break in a quoted field goes by its first line,
-  unless a quote is at fault.
+  total, its end or the lack of a road, is on its last line. A row with a line break in a quoted
+  field goes by its first line, unless a quote is at fault.
