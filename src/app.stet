@@ -2,8 +2,10 @@
 part selection
 
 import ./blame { Fit, Results }
+import ./book_file
 import ./grid { Direction, Square }
 import ./questions { Prompt, Question }
+import ./reading { Reading }
 import ./sketch { Viewport }
 import ./suggest { Suggestion }
 import ./survey { Refusal, Survey }
@@ -236,5 +238,24 @@ fn App.accept(edit self, question: Question, typed: Str) -> Bool {
       accuracy = questions.accuracy(typed)
       @change(draft => draft.accuracy = accuracy)
     }
+    :book => @read_book(typed)
   }
+}
+
+// If the book is bad, this says why and returns false.
+fn App.read_book(edit self, path: Str) -> Bool {
+  reading = Reading.of(@survey.value, book_file.read(path)) catch bad {
+    @notice = bad.message
+    return false
+  }
+
+  @notice = reading.summary()
+  run = reading.first_changed_run() else return true
+
+  // The page comes first, or the change might work out suggestions that nobody would see.
+  @open_page(:runs)
+  @change(draft => draft = reading.survey)
+  @selected = run
+  @move_selection(0)
+  true
 }

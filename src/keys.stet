@@ -58,6 +58,7 @@ pub fn press(edit state: App, key: Key, mods: Mods) -> Bool {
       state.open_page(page)
     :enter => state.activate()
     :char('v') => state.enter_rise()
+    :char('b') => state.ask(:book)
     :char('t') => state.try_mistake()
     :char('g') => state.enter_length()
     :char('s') => state.ask(:scale)

@@ -167,3 +167,22 @@ test "the sample starts a new file, and never replaces one" with scenarios {
     expect result.exit_code == 1 and result.stderr.contains("already exists")
   })
 }
+
+test "what a book brings in is saved, and the book is left as it was" with scenarios {
+  scenarios.run(main, autostart: false, () => {
+    book = "from,to,rise\r\nK,J,-1.25\r\n"
+    write_file("books/day1.csv", book)
+    process = start("--sample town.json")
+
+    // The survey's own file is no book, and keys that are typed ahead wait for the reading.
+    expect becomes_true(1s, () => saved_markers() == 12)
+    press(process, "btown.json\r", "Line 1: ")
+    press(process, "\x15books/day1.csv\r5", "Height, m")
+
+    var measured = sample.town()
+    measured.set_rise(13, 1.25)
+    expect becomes_true(1s, () => read_file("town.json") == survey_file.encode(measured) + "\n")
+    process.type_text("q")
+    expect process.wait_for_exit(2s) == 0 and read_file("books/day1.csv") == book
+  })
+}

@@ -14,6 +14,7 @@ pub type Question =
   | mistake(Size)
   | scale
   | accuracy
+  | book
 
 pub data Prompt { question: Question, typed: Text }
 
@@ -34,6 +35,7 @@ pub fn Question.label(self, current: Survey) -> Text {
       "Mistake to try in {wording.run_title(current, run)}, in mm (blank for {usual_mistake_mm}):"
     :scale => "Side of a map square in m:"
     :accuracy => "Standard error of a 1 km run in mm:"
+    :book => "Field book to read:"
   }
 }
 
@@ -44,7 +46,7 @@ pub fn Question.current_answer(self, current: Survey) -> Text {
     :height(square) => current.markers[square].height.map(height => height.text()) else ""
     :rise(run) => current.runs[run].rise.map(rise => rise.text()) else ""
     :length(run) => current.runs[run].meters.map(meters => "{meters}") else ""
-    :mistake(_) => ""
+    :mistake(_) | :book => ""
     :scale => "{current.square_meters}"
     :accuracy => current.accuracy.text()
   }

@@ -1,3 +1,4 @@
+import system { FakeDisk }
 import ./driver { Driver }
 import ./grid { Square }
 import ./sample
@@ -213,7 +214,7 @@ const commands = [
   "h", "j", "k", "l", "H", "J", "K", "L", "d", "e", "m", "X", "f", "r", "x", "g", "v", "t", "u",
   "U", "1", "2", "3", "4", "5", "?", "\t", "\x1b[Z", "\x1b[6~", "\r", "\x1b", "\x15", "5\tr",
   "5\tX", "2\r", "v\x15100000\r", "v\x15\r", "g\x151\r", "g\x1540000000\r", "f\x15\r",
-  "f\x15-100000\r", "c\x150.01\r", "s\x1540000000\r", "t\r", "m\x15山 road\r",
+  "f\x15-100000\r", "c\x150.01\r", "s\x1540000000\r", "t\r", "m\x15山 road\r", "b", "bbook.csv\r",
 ]
 
 test "no keys crash it at any size, and what's shown is what a reload would show" (
@@ -221,7 +222,8 @@ test "no keys crash it at any size, and what's shown is what a reload would show
   columns: u8,
   rows: u8,
   is_empty: Bool,
-) {
+) with Fs, Disk, FileInfo, FileControl = FakeDisk.new() {
+  Fs.files["book.csv"] = copy "from,to,rise,meters\nB,A,2.3172,\nA,B,1,90".bytes
   var planner = Driver(if is_empty { Survey() } else { sample.town() }, (columns % 100, rows % 30))
   for choice in choices.first_items(40) { _ = planner.press(commands[choice % commands.size]) }
 
