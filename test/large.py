@@ -46,20 +46,29 @@ class Session:
         fcntl.ioctl(terminal, termios.TIOCSWINSZ, struct.pack("4H", 40, columns, 0, 0))
         self.program = subprocess.Popen([os.environ["PROGRAM"], name], stdin=terminal, stdout=terminal)
         os.close(terminal)
-        self.wait_for("Height Survey Loops")
+        self.opening = self.wait_for("Height Survey Loops")
 
     def wait_for(self, text):
+        """Returns the seconds that it took."""
         start, output = time.monotonic(), b""
         while text not in re.sub(r"\x1b\[[0-9;?]*[a-zA-Z]", "", output.decode(errors="ignore")):
             if not select.select([self.keyboard], [], [], 60)[0]:
                 self.program.kill()
                 sys.exit(f"{self.name}: never showed {text!r}")
             output += os.read(self.keyboard, 65536)
-        print(f"{self.name}: {text!r} after {time.monotonic() - start:.2f} s")
+        seconds = time.monotonic() - start
+        print(f"{self.name}: {text!r} after {seconds:.2f} s")
+        return seconds
 
     def press(self, keys, expected):
         os.write(self.keyboard, (keys + REDRAW).encode())
-        self.wait_for(expected)
+        return self.wait_for(expected)
+
+    def read_book(self, path, counts):
+        self.press("b", "Field book to read:")
+        # A redraw would clear the message, and without one the cursor skips over its spaces.
+        os.write(self.keyboard, f"{path}\r".encode())
+        return self.wait_for(f"Book read: {counts}".replace(" ", ""))
 
     def quit(self):
         os.write(self.keyboard, b"q")
@@ -151,3 +160,40 @@ for run in saved["runs"][1000:17_000]:
 session = Session("legend.json", saved, columns=80)
 session.press("4", "1000 unchecked ━ 1000 caught ═ 1000 located × 1000 blamed ┄ 16000 unmeasured")
 session.quit()
+
+
+def check_book(name, saved, lines, counts):
+    """Reading a book has to take about as long as opening the survey that results."""
+    with open(f"{name}.csv", "w") as file:
+        file.write("\n".join(["from,to,rise"] + lines))
+    session = Session(f"{name}.json", saved)
+    reading = session.read_book(f"{name}.csv", f"{counts}, 0 already there.")
+    session.read_book(f"{name}.csv", f"0 filled in, 0 added, {len(lines)} already there.")
+    result = session.quit()
+
+    session = Session(f"{name}.json", result)
+    session.quit()
+    assert reading < 3 * session.opening + 2, "the margin is for a busy machine"
+    return result
+
+
+# A book for the whole grid of streets, taken against the runs. Half of them are drawn.
+places = [(x, y) for y in range(SIDE) for x in range(SIDE)]
+pairs = [((x, y), (x + 1, y)) for x, y in places if x + 1 < SIDE]
+pairs += [((x, y), (x, y + 1)) for x, y in places if y + 1 < SIDE]
+saved, _ = survey(places, pairs, {0}, {})
+rises = [run.pop("rise") for run in saved["runs"]]
+half = len(pairs) // 2
+del saved["runs"][half:]
+names = {place: f"M{i}" for i, place in enumerate(places)}
+lines = [f"{names[b]},{names[a]},{-rise:.4f}" for (a, b), rise in zip(pairs, rises)]
+result = check_book("streets", saved, lines, f"{half} filled in, {half} added")
+assert [run["rise"] for run in result["runs"]] == rises[:half] + [-rise for rise in rises[half:]]
+
+# From each marker to the one that's opposite, twice, so that thousands of long routes are needed.
+saved["runs"] = []
+pairs = 2 * list(zip(places, reversed(places)))
+lines = [f"{names[a]},{names[b]},{b[0] - a[0]}" for a, b in pairs]
+result = check_book("across", saved, lines, f"0 filled in, {len(lines)} added")
+for (a, b), run in zip(pairs, result["runs"]):
+    assert len(run["route"]) == 2 * (abs(a[0] - b[0]) + abs(a[1] - b[1])) + 1
