@@ -60,7 +60,7 @@ pub fn App.new(take opened: Survey) -> App {
   }
 }
 
-// Every change to the survey comes through here. If it's refused, this says why and returns false.
+// If the change is refused, this says why and returns false.
 fn App.change(edit self, apply: fn(edit Survey) fails Refusal) -> ignorable Bool {
   var changed = copy @survey.value
   apply(edit changed) catch refusal {
@@ -68,7 +68,15 @@ fn App.change(edit self, apply: fn(edit Survey) fails Refusal) -> ignorable Bool
     return false
   }
 
-  if changed == @survey.value { return true }
+  @change_to(changed)
+  true
+}
+
+// Every change to the survey comes through here.
+fn App.change_to(edit self, take changed: Survey) {
+  claim @survey.value == old changed
+
+  if changed == @survey.value { return }
 
   // All of the road that's laid or erased in one stroke is undone together.
   is_stroke = @tool is :road | :eraser
@@ -77,7 +85,6 @@ fn App.change(edit self, apply: fn(edit Survey) fails Refusal) -> ignorable Bool
   @is_in_stroke = is_stroke
   @future.clear()
   @switch_to(Frozen.of(changed))
-  true
 }
 
 pub fn App.undo(edit self) {
@@ -244,17 +251,29 @@ fn App.accept(edit self, question: Question, typed: Str) -> Bool {
 
 // If the book is bad, this says why and returns false.
 fn App.read_book(edit self, path: Str) -> Bool {
-  reading = Reading.of(@survey.value, book_file.read(path)) catch bad {
+  claim reading.keeps_what_was_known(old @survey.value, @survey.value)
+
+  // **Whole or not at all.**
+  claim if result {
+    last Reading.of returned made and @survey.value == made.survey
+  }
+
+  claim result
+    or (identical(@survey, old @survey)
+      and identical(@past, old @past)
+      and identical(@future, old @future))
+
+  entered = Reading.of(@survey.value, book_file.read(path)) catch bad {
     @notice = bad.message
     return false
   }
 
-  @notice = reading.summary()
-  run = reading.first_changed_run() else return true
+  @notice = entered.summary()
+  run = entered.first_changed_run() else return true
 
   // The page comes first, or the change might work out suggestions that nobody would see.
   @open_page(:runs)
-  @change(draft => draft = reading.survey)
+  @change_to(entered.survey)
   @selected = run
   @move_selection(0)
   true

@@ -25,11 +25,15 @@ pub fn Router.new(roads: Set<Square>) -> Router {
 
 // Returns the squares of a shortest way along the roads, including both ends.
 pub fn Router.route(edit self, from: Square, to: Square) -> List<Square>? {
+  claim if result is some(route) { route.first() == from and route.last() == to }
+
   (start, goal) = (try @squares.position(from), try @squares.position(to))
   if not @search(start, goal) { return none }
 
   var way_back: List<Square> = [to], at = goal
   while at != start {
+    invariant way_back.first() == to and way_back.last() == @squares.key_at(at)
+
     at = @visits[at].came_from
     way_back.push(@squares.key_at(at))
   }
