@@ -13,6 +13,7 @@ fn check_complete(net: Network, forest: Forest, all: [Loop]) {
 
   var is_covered = List.filled(net.links.size, false)
   for node in 0..net.node_count() {
+    // A run only counts as covered once it's known to keep the sides.
     invariant every run in 0..is_covered.size {
       if is_covered[run] { keeps_sides(net, forest, all, run) }
     }
@@ -196,6 +197,7 @@ proof fn complete_by_sides(net: Network, forest: Forest, all: [Loop]) {
   prove every a: Int {
     every b: Int { are_alike(net, a, b) == are_in_same_loops(all, a, b) }
   } by {
+    // This is the lemma that says why.
     alike_by_sides(net, forest, all, a, b)
   }
 }

@@ -45,7 +45,6 @@ pub spec fn is_nothing_new(placements: [Placement]) -> Bool {
 
 pub fn Reading.of(current: Survey, bytes: [u8]) -> Reading {
   claim if succeeds { keeps_what_was_known(current, result.survey) }
-
   claim if succeeds and is_nothing_new(result.placements) { identical(result.survey, current) }
 
   // **Whole.** The book had no fault, and each of its measurements is in a run of its own.
@@ -90,13 +89,14 @@ fn enter(current: Survey, measurements: [Measurement]) -> Reading {
     invariant keeps_what_was_known(current, changed)
     invariant are_in_own_runs(measurements[..done], placements, changed.runs)
     invariant if is_nothing_new(placements) { identical(changed, current) }
+    invariant ways.is_index_of(changed.runs)
+
+    // A spare run has no measurement of this book, and is still as it was when it was listed.
     invariant spare.is_index_of(current.runs)
     invariant every placement in placements { not spare.has(current.runs, placement.run) }
     invariant every i in 0..current.runs.size {
       if spare.has(current.runs, i) { changed.runs[i] == current.runs[i] }
     }
-
-    invariant ways.is_index_of(changed.runs)
 
     if spare.take_between(measured.from, measured.to, measured.rise) is some(run) {
       placements.push(Placement { run, outcome: :already_there })

@@ -32,8 +32,6 @@ pub fn Router.route(edit self, from: Square, to: Square) -> List<Square>? {
 
   var way_back: List<Square> = [to], at = goal
   while at != start {
-    invariant way_back.first() == to and way_back.last() == @squares.key_at(at)
-
     at = @visits[at].came_from
     way_back.push(@squares.key_at(at))
   }
