@@ -68,19 +68,19 @@ None.
 - A change is saved within half a second of being shown. If the survey still can't be saved at the
   end, it's printed as JSON, and the program exits with 1.
 - Only a change causes a save, so a file that's deleted or replaced after the last one isn't noticed.
-- `b` asks for a field book's path. It's taken from the folder that the program was started in, less
-  any spaces around it, and `~` isn't expanded. It has to be an ordinary file, and is never written.
-- A book is UTF-8 CSV, whose first line with anything in it names the columns. Spaces around a field
-  are ignored, inside its quotes too. A quote in an unquoted field is a fault.
+- A book's path is taken from the folder that the program was started in, less any spaces around it,
+  and `~` isn't expanded. It has to be an ordinary file, and is never written to.
+- A book's columns are named by its first line with anything in it. Every other such line has as many
+  fields, and no column that's used may come twice. A book with no such line is refused as empty.
+- A book may have CRLF and a byte order mark. Spaces around a field are ignored inside its quotes
+  too. A quote in an unquoted field is a fault.
 - Each `rise`, `back` and `fore` has the limits of a typed rise. So has a measurement's total, but
-  not a sum along the way. Its total length is rounded to whole meters, halves up, and then has to be
-  within the limits, even if the measurement is already there.
-- A measurement is already there if a run that no earlier one has had has its rise. Otherwise it
-  fills in an unmeasured run, or else adds one. A book's length becomes that run's given length.
+  not a sum along the way. A line's length may be 0. The rounded total has to be within the limits,
+  even if the measurement is already there. A measurement has to end at another marker.
 - An added run takes the lowest-numbered run's length as it is at that point in the book. If that
   run has no given length, it gets none. Among equally short ways by road, it may take any.
-- After a reading that changed anything, page 1 opens on the run that changed first, and one undo
-  takes it all back. Any other reading leaves the page, the selection, undo and redo alone.
-- A bad book's message names its first faulty line. A fault in a whole measurement, such as its
-  total, its end or the lack of a road, is on its last line. A row with a line break in a quoted
-  field goes by its first line, unless a quote is at fault.
+- A reading ends with its three counts. One that changes nothing leaves the page, the selection, undo
+  and redo alone.
+- After a bad book, the prompt stays open. Lines are counted from 1, including empty ones. A fault in
+  a whole measurement, such as its total, its end or the lack of a road, is on its last line. A row
+  with a line break in a quoted field goes by its first line, unless a quote is at fault.

@@ -19,7 +19,7 @@ Move with the arrows or `hjkl`. Press `?` for all of the keys, `u` to undo and `
 2. **Plan.** Page `1` grades each run. Select one with Tab, and press `t` to try a mistake in it.
    Page `2` suggests short runs to add, and Enter adds one.
 3. **Measure.** On page `1`, press Enter and type a run's rise. For A→B that's B's height minus A's,
-   in meters.
+   in meters. Or press `b` to read a whole field book.
 4. **Read the results.** Page `3` has the loops, `4` the blame and `5` the heights. These are
    adjusted by least squares, with each run weighted by one over its length. The title shows
    `3 Loops!` while a loop is over its limit, and `4 Blame!` while anything is blamed.
@@ -41,6 +41,45 @@ known heights as right.
 The search among several mistakes doesn't try every explanation. It can list more mistakes than it
 needs, and with three or more it can leave out a suspect.
 
+## Field books
+Press `b` on any page, and type the path of a spreadsheet that's saved as UTF-8 CSV. Esc cancels.
+
+    From,To,Back,Fore,Meters,Note
+    A,,1.5230,0.8120,80.4,"curb, north side"
+    ,,1.1045,1.6045,75.3,
+    ,B,2.0000,0.9765,94.8,
+    B,A,0.3000,1.5365,249.4,
+
+This book has two measurements: A→B rises 1.2345 m in 251 m, and B→A falls 1.2365 m in 249 m.
+
+The first line names the columns, in any order and either case. Other columns are ignored, and so
+are empty lines and spaces around fields.
+
+| Column | What it has |
+|-|-|
+| `from`, `to` | Markers' exact names. A blank `to` is a turning point, and the next line goes on from it with a blank `from` |
+| `rise`, or both `back` and `fore` | Meters, with up to four decimals. The rise is back minus fore |
+| `meters`, if you like | The line's length, with up to three decimals. Give it on all of a measurement's lines, or on none |
+
+The lines from one marker to the next are added up, and the length is rounded to whole meters,
+halves up. A run between the two markers counts whichever way it's drawn, with the sign turned to
+suit. Measurements are taken in order, and the first of these rules that applies decides:
+
+1. **Already there.** A run has this rise, and no earlier measurement of this reading went to it or
+   matched it. Nothing changes, not even the length. So you can reread a growing book each evening.
+2. **Filled in.** An unmeasured run gets the rise. Those drawn in the book's direction come first,
+   and then the lowest number.
+3. **Added.** A new run goes at the end, in the book's direction. It takes the route and length of
+   the lowest-numbered run between the markers, or else a shortest way by road.
+
+Under rules 2 and 3, a length in the book becomes the run's given length. Page 1 then opens on the
+run that changed first, and one `u` undoes it all. A bad book changes nothing, and the message names
+the first line that's at fault.
+
+Rule 1 goes by the rise alone, and doesn't know which book it came from. So an identical repeat in
+another book is taken as already there. And a rise that you've since corrected or cleared comes back
+when you reread its book, unless you mend the book too.
+
 ## Large surveys
 These times are for square grids whose rises have ordinary random errors of the stated accuracy, and
 no mistake at all. The screen waits while it works.
@@ -54,6 +93,8 @@ Chance raises about one false alarm in a thousand runs, and looking into those i
 time. With exact rises, the larger grid takes about a second. A mistake that's well over its limit is
 still listed first. Many known heights make it slower: with 900 of them, it takes from 15 s to a
 minute, depending on where they are.
+
+Reading a book of 20,000 measurements takes about as long as opening the survey that results.
 
 ## What's proved
 A loop here includes a path between known heights.
@@ -74,6 +115,11 @@ A loop here includes a path between known heights.
 - Every run follows roads from one marker to another, even in a file that was edited by hand.
 - Removing a run or a marker leaves the runs that remain as they were, and removes no others than
   that run, or those that end at the marker.
+- Reading a book never changes a marker, or a run that was already measured.
+- If a book is accepted, no fault was found in it, and each measurement that was found is in a run
+  of its own, between its markers, with exactly its rise. If it's refused, the survey, undo and redo
+  are as they were. Finding the measurements and the faults in the CSV is only tested, and so is
+  that a good book is accepted.
 - Every change raises the count that saving goes by, a save that fails isn't counted as done, and
   nothing but the save writes a file. What a save does is only tested.
 
@@ -93,16 +139,19 @@ never panics.
 - That each suggestion does what it says, by adding it, and which are listed in what order.
 - The color of every road on every page, against a model, what each page says, and that the legend
   is whole.
+- Which run a book's measurement goes to, and with what length, against a model of the three rules.
+  That a new route is a shortest one, and that reading a book again changes nothing.
 - The keys, and undo.
 - Saving, with a failing disk, a kill, Ctrl-Z, two copies at once, and a file that's unreadable or
   that someone else has changed.
 - Surveys of 10,000 markers, with exact rises, ordinary errors, a mistake in every run and one wrong
-  known height among 900.
+  known height among 900, and books of 20,000 measurements.
 
 ## The code
 | In src/ | What it has |
 |-|-|
 | grid, survey, survey_file, sample | Roads, markers and runs, and their file |
+| book_file, field_book, reading, router | A field book's file, its measurements, their runs and new routes |
 | network, paths, loops, completeness, checks | The loops, and each run's grade |
 | solver, adjustment, blame, rivals | Least squares, and the search for mistakes |
 | suggest, trial | Runs to add, and mistakes to try |
