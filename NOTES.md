@@ -1,7 +1,11 @@
 # Notes
 
 ## Open questions
-None.
+- Should `w` be able to replace any file? The ticket has new heights replace old ones, and rule 7
+  keeps a file that can't be read or that someone else has changed. So for now it replaces only a
+  file of heights, and anything else has to be deleted or moved first. Nothing about that file is
+  remembered between sessions, so an edit that leaves it a file of heights, such as a changed digit,
+  is noticed only in the session that wrote it.
 
 ## Rules that must always hold
 1. A run that belongs to no loop, and to no path between known heights, is marked unchecked. No
@@ -21,6 +25,8 @@ None.
     exactly its rise. Reading it again at once changes nothing.
 12. Reading a book never changes a run that was already measured, or any marker.
 13. A book goes in whole or not at all.
+14. A file of heights has exactly the heights that page 5 shows when it's written.
+15. A file of heights is written whole or not at all.
 
 ## Other rules
 - The planner draws the map, on a grid of squares.
@@ -84,3 +90,9 @@ None.
 - After a bad book, the prompt stays open. Lines are counted from 1, including empty ones. A fault in
   a whole measurement, such as its total, its end or the lack of a road, is on its last line. A row
   with a line break in a quoted field goes by its first line, unless a quote is at fault.
+- The path for the heights is taken as a book's is, and its prompt starts empty. If it's a link, the
+  file that it leads to is written. It can't lead to the survey's own file, even before that's saved.
+- `w` replaces only a file that's empty or has nothing but heights: the first line, and then lines of
+  a name, two numbers or blanks, and a status. It may have gained CRLF or a byte order mark. A file
+  that this session wrote isn't replaced if it has changed at all since.
+- A marker's name is written exactly, even if a spreadsheet would take it for a formula or a number.
