@@ -3,6 +3,7 @@ import extra/term_ui as ui
 import extra/tui { Style }
 import ./app { App }
 import ./blame { Closure, Finding, Results }
+import ./heights
 import ./looks { Look }
 import ./loops { Loop }
 import ./network { Network }
@@ -128,46 +129,24 @@ pub const height_columns: List<ui.TableColumn> = [
 ]
 
 pub fn height_cell(state: App, marker: Size, column: Size) {
-  fit = state.results.fit
-  height = fit.adjusted.heights[marker]
+  results = state.results.value
   match column {
     0 => ui.label(wording.marker_name(state.survey.value, marker))
-    1 => ui.label(height.map(known => known.text()) else "-", align: :right)
-    _ if fit.checks.net.known[marker] is not none => ui.label("fixed", align: :right)
-    _ if height is none => ui.label("")
-    else => {
-      variance = fit.adjusted.variances.from_ground[fit.checks.net.node(marker)]
-      ui.label(blame.standard_error_mm(state.survey.accuracy, variance).to_fixed(1), align: :right)
-    }
+    1 => ui.label(heights.height_digits(results, marker) else "-", align: :right)
+    _ if results.fit.checks.net.known[marker] is not none => ui.label("fixed", align: :right)
+    else => ui.label(heights.error_digits(results, marker) else "", align: :right)
   }
-}
-
-// Why the heights can't be relied on yet.
-table Warning      | text: Str {
-  blamed_run       | "Blamed runs count in the adjustment until they're corrected or cleared."
-  suspected_height | "A suspected known height stays fixed, and counts in the adjustment, until it's changed or freed."
-  loop_over_limit  | "A loop is over its limit, so the heights may be worse than their standard errors say."
-}
-
-fn warnings(results: Results) -> List<Warning> {
-  // **Warned.** While a listed loop is over its limit, the heights have a warning.
-  claim if blame.is_any_loop_over(results.fit.checks, results.accuracy) { result.size > 0 }
-
-  findings = results.verdict.findings
-  var found = List<Warning>()
-  if findings.any(finding => not finding.runs.is_empty()) { found.push(:blamed_run) }
-  if findings.any(finding => not finding.markers.is_empty()) { found.push(:suspected_height) }
-  if found.is_empty() and results.has_loop_over_limit { found.push(:loop_over_limit) }
-  found
 }
 
 // Two warnings take one more row than the details have to spare.
 pub fn extra_height_rows(state: App) -> Size {
-  if warnings(state.results.value).size > 1 { 1 } else { 0 }
+  if heights.warnings(state.results.value).size > 1 { 1 } else { 0 }
 }
 
 pub fn height_details(state: App, marker: Size) {
-  for warning in warnings(state.results.value) { ui.text(warning.text, style: Look.blamed.style()) }
+  for warning in heights.warnings(state.results.value) {
+    ui.text(warning.text, style: Look.blamed.style())
+  }
 
   fit = state.results.fit
   ui.label(wording.marker_name(state.survey.value, marker), style: Style { bold: true })
