@@ -1,0 +1,57 @@
+// The heights that page 5 shows, as CSV.
+import csv
+import ./blame { Results }
+import ./checks { Checks }
+import ./heights
+import ./survey { Survey }
+import ./wording
+
+const column_names: List<Text> = ["marker", "height", "error_mm", "status"]
+
+table Status | text: Str {
+  fixed      | "fixed"
+  no_height  | "no height"
+  unchecked  | "unchecked"
+  adjusted   | "adjusted"
+}
+
+// A marker's line. A number that it doesn't have is blank.
+data Line { name: Text, height: Text, error_mm: Text, status: Status }
+
+// `results` has to be that of `current`.
+pub fn encode(current: Survey, results: Results) -> Text {
+  var writer = csv.Writer.for_programs(',', line_ending: :lf)
+  writer.write_row(column_names)
+  for line in lines(current, results) {
+    writer.write_row([line.name, line.height, line.error_mm, line.status.text])
+  }
+
+  writer.take_text()
+}
+
+fn lines(current: Survey, results: Results) -> List<Line> {
+  net = results.fit.checks.net
+  is_unchecked = rests_on_unchecked_run(results.fit.checks)
+  List.filled_by(current.markers.size, marker => Line {
+    name: wording.marker_name(current, marker),
+    height: heights.height_digits(results, marker) else "",
+    error_mm: heights.error_digits(results, marker) else "",
+    status: match results.fit.adjusted.heights[marker] {
+      none => :no_height
+      _ if net.known[marker] is not none => :fixed
+      _ if is_unchecked[net.node(marker)] => :unchecked
+      else => :adjusted
+    },
+  })
+}
+
+// By node. Page 5 walks back to the root from one marker, which would be slow for them all.
+fn rests_on_unchecked_run(checked: Checks) -> List<Bool> {
+  var by_node = List.filled(checked.net.node_count(), false)
+  for node, arrival in checked.forest.arrivals {
+    step = arrival.step else continue
+    by_node[node] = by_node[checked.net.start_node(step)] or checked.grade(step.run) is :unchecked
+  }
+
+  by_node
+}

@@ -1,0 +1,92 @@
+import random
+import ./app { App }
+import ./driver { Driver }
+import ./network { Height }
+import ./sample
+import ./surveys { leveled, street }
+
+const header = "marker,height,error_mm,status\n"
+
+fn csv_of(current: Survey) -> Text { encode(current, App(current).results.value) }
+
+test "the sample has a marker of every status" {
+  expect csv_of(sample.town()) == """
+    marker,height,error_mm,status
+    A,112.4800,,fixed
+    B,110.1487,1.1,adjusted
+    C,115.7997,1.4,adjusted
+    D,106.3832,1.1,adjusted
+    E,104.9129,1.1,adjusted
+    F,107.3198,1.2,adjusted
+    G,101.6546,1.4,adjusted
+    H,99.8661,1.2,adjusted
+    I,98.2150,,fixed
+    J,123.0601,2.1,unchecked
+    K,,,no height
+    L,96.4736,2.1,unchecked
+
+    """
+}
+
+test "a loop that hangs from an unchecked run is unchecked, and zero has no sign" {
+  var current = street(4, [0], [(0, 1, -0.5), (1, 2, 0.5), (2, 3, 1), (3, 2, -1.002)])
+  for run in [2, 3] { current.set_meters(run, 500) }
+  expect csv_of(current) == header + """
+    A,0.0000,,fixed
+    B,-0.5000,2.0,unchecked
+    C,0.0000,2.8,unchecked
+    D,1.0010,3.0,unchecked
+
+    """
+}
+
+test "a suspected known height is still fixed" {
+  expect csv_of(leveled([100, 101.05], [(0, 1, 1)]))
+    == header + "A,100.0000,,fixed\nB,101.0500,,fixed\n"
+}
+
+test "a name is quoted only if it needs to be" {
+  (name, field) = each(
+    ("BM 7, church", `"BM 7, church"`),
+    (`Åby "Oak"`, `"Åby ""Oak"""`),
+    ("BM 7; church", "BM 7; church"),
+    (" by hand ", " by hand "),
+    ("#7", "#7"),
+    ("=007", "=007"),
+    (`\.`, `\.`),
+  )
+
+  var current = street(1, [0], [])
+  current.rename_marker(current.markers.key_at(0), name)
+  expect csv_of(current) == header + "{field},0.0000,,fixed\n"
+}
+
+test "an empty map has only the first line" { expect csv_of(Survey()) == header }
+
+test "every line says what page 5 does" (seed: u64) {
+  var current = surveys.town(seed), rng = random.new(seed)
+  current.accuracy = 0.7
+  for run in 0..current.runs.size {
+    if rng.below(6) > 0 {
+      current.set_rise(run, Height.units(rng.below(20_001) - 10_000))
+    }
+  }
+
+  var planner = Driver(current, (80, 40)), expected = copy header
+  _ = planner.press("5\x1b[5~")
+  for marker in 0..current.markers.size {
+    name = wording.marker_name(current, marker)
+    words = planner.panel_after("").words().map(word => copy word)
+    row = words.find(name) else panic("page 5 doesn't list {name}")
+    expected.add(match (words[row + 1][..], words[row + 2][..]) {
+      ("-", _) => "{name},,,no height\n"
+      (height, "fixed") => "{name},{height},,fixed\n"
+      (height, mm) if words.has("rests") => "{name},{height},{mm},unchecked\n"
+      (height, mm) => "{name},{height},{mm},adjusted\n"
+    })
+
+    _ = planner.press("\t")
+  }
+
+  expect csv_of(current) == expected
+}
