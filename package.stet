@@ -2,8 +2,8 @@ stet 55 sha384:26ddffcae810c9e652173bd82c143449b901fbec22662ef3d37be99e9c436ea6b
 
 // All that this program may access. If its code needs more, stet check says what to add.
 limits src/main.stet
-  may edit $1
-
-  // A field book is wherever the user says that it is.
-  may read anything
-  only src/book_file may use system.any_path
+  // A field book and a file of heights are wherever the user says that they are.
+  may edit anything
+  only src/typed_path may use system.any_path
+  only src/book_file, src/heights_file may use src/typed_path.resolve
+  only src/heights_file may use file_details.resolve_link

@@ -55,3 +55,18 @@ fn rests_on_unchecked_run(checked: Checks) -> List<Bool> {
 
   by_node
 }
+
+// Whether a file has nothing that new heights wouldn't make up for, which is true of an empty one.
+pub fn has_only_heights(bytes: [u8]) -> Bool {
+  rows = csv.rows(bytes.utf8() else return false, ',') catch _ { return false }
+  rows.is_empty() or (rows[0] == column_names and rows[1..].all(is_markers_line))
+}
+
+fn is_markers_line(fields: List<Text>) -> Bool {
+  [_, height, error_mm, status] = fields else return false
+  is_number_or_blank(height)
+    and is_number_or_blank(error_mm)
+    and Status.all.any(known => known.text == status)
+}
+
+fn is_number_or_blank(field: Str) -> Bool { field.is_empty() or field.to_float() is not none }

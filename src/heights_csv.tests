@@ -7,7 +7,12 @@ import ./surveys { leveled, street }
 
 const header = "marker,height,error_mm,status\n"
 
-fn csv_of(current: Survey) -> Text { encode(current, App(current).results.value) }
+// Whatever is written has to be replaceable the next day.
+fn csv_of(current: Survey) -> Text {
+  text = encode(current, App(current).results.value)
+  expect has_only_heights(text)
+  text
+}
 
 test "the sample has a marker of every status" {
   expect csv_of(sample.town()) == """
