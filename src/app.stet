@@ -4,6 +4,9 @@ part selection
 import ./blame { Fit, Results }
 import ./book_file
 import ./grid { Direction, Square }
+import ./heights
+import ./heights_csv
+import ./heights_file { HeightsWriter }
 import ./questions { Prompt, Question }
 import ./reading { Reading }
 import ./sketch { Viewport }
@@ -29,6 +32,7 @@ pub type App {
   past: List<Frozen<Survey>> = [],
   future: List<Frozen<Survey>> = [],  // what has been undone
   is_in_stroke: Bool = false,         // whether the tool in hand has changed the roads yet
+  heights_writer: HeightsWriter,
   pub readonly plan: Frozen<Fit>,
   pub readonly results: Frozen<Results>,
   pub readonly suggestions: Frozen<List<Suggestion>> = Frozen.of([]),
@@ -52,8 +56,10 @@ pub type App {
     @revision > old @revision or (@revision == old @revision and identical(@survey, old @survey))
   }
 
-pub fn App.new(take opened: Survey) -> App {
+// `path` is where the survey is kept, if anywhere.
+pub fn App.new(take opened: Survey, take path: Path? = none) -> App {
   App {
+    heights_writer: HeightsWriter(path),
     plan: Frozen.of(Fit.of(opened.planned_network())),
     results: Frozen.of(Results.of(opened.measured_network(), opened.accuracy)),
     survey: Frozen.of(opened),
@@ -246,6 +252,7 @@ fn App.accept(edit self, question: Question, typed: Str) -> Bool {
       @change(draft => draft.accuracy = accuracy)
     }
     :book => @read_book(typed)
+    :heights_file => @write_heights(typed)
   }
 }
 
@@ -276,5 +283,19 @@ fn App.read_book(edit self, path: Str) -> Bool {
   @change_to(entered.survey)
   @selected = run
   @move_selection(0)
+  true
+}
+
+// If the file isn't written, this says why and returns false.
+fn App.write_heights(edit self, path: Str) -> Bool {
+  @heights_writer.write(path, heights_csv.encode(@survey.value, @results.value)) catch e {
+    @notice = e.message
+    return false
+  }
+
+  count = @results.fit.adjusted.heights.count(height => height is not none)
+  has_warning = not heights.warnings(@results.value).is_empty()
+  caveat = if has_warning { ", but see the warning on page 5" } else { "" }
+  @notice = "Wrote {count.with_noun("height", "heights")}{caveat}."
   true
 }

@@ -13,6 +13,9 @@ pub type HeightsWriter { survey_path: Path? }
 pub fn HeightsWriter.new(take survey_path: Path?) -> HeightsWriter { HeightsWriter { survey_path } }
 
 pub fn HeightsWriter.write(self, typed: Str, contents: Str) {
+  // **Whole or not at all.** An update replaces a file in one step, and makes no folder.
+  claim never uses files except [files.read, io.update]
+
   if typed.is_blank() { fail NotWritten { message: typed_path.hint } }
   @replace(typed_path.resolve(typed), contents) catch io.Error(e) {
     fail NotWritten { message: "Can't write the heights: {e.reason.no_effect_error().reason}." }

@@ -13,6 +13,7 @@ const keys: List<(Text, Text)> = [
   ("Tab, Shift-Tab", "Select the next or previous row. PgDn and PgUp move ten."),
   ("Enter", "Type a run's rise, add a suggestion, or go to what's blamed."),
   ("b", "Read a field book's measurements from a CSV file."),
+  ("w", "Write the heights to a CSV file."),
   ("t", "Try a mistake in the selected run."),
   ("g, x", "Give that run its real length. Remove it."),
   ("s, c", "Set the map's scale. Set the accuracy of the leveling."),

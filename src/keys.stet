@@ -59,6 +59,7 @@ pub fn press(edit state: App, key: Key, mods: Mods) -> Bool {
     :enter => state.activate()
     :char('v') => state.enter_rise()
     :char('b') => state.ask(:book)
+    :char('w') => state.ask(:heights_file)
     :char('t') => state.try_mistake()
     :char('g') => state.enter_length()
     :char('s') => state.ask(:scale)

@@ -8,13 +8,14 @@ import system
 import terminal
 import extra/term_ui as ui
 import ./app { App }
+import ./heights_file { HeightsWriter }
 import ./sample
 import ./survey { Survey }
 import ./survey_file { SurveyFile }
 import ./view
 
-// **My work isn't lost.** Only one function writes files, and it first looks at what it replaces.
-claim never uses files except [files.read, SurveyFile.save]
+// **My work isn't lost.** Only two functions write files, and each first looks at what it replaces.
+claim never uses files except [files.read, SurveyFile.save, HeightsWriter.write]
 
 // Plans and adjusts a network of survey runs, which is kept in FILE. Press ? in it for help.
 data Options {
@@ -67,7 +68,8 @@ fn autosave(edit state: State) {
 }
 
 fn open(options: Options) -> State {
-  (file, found) = survey_file.open(options.file.path()) catch e {
+  path = options.file.path()
+  (file, found) = survey_file.open(path) catch e {
     fail Failure {
       message: match e {
         io.Error(problem) => "can't read the survey: {problem}"
@@ -78,14 +80,14 @@ fn open(options: Options) -> State {
   }
 
   if not options.sample {
-    return State { app: App(found else Survey()), file, saved_revision: 0 }
+    return State { app: App(found else Survey(), path), file, saved_revision: 0 }
   }
 
   if found is not none {
     fail Failure { message: "that file already exists, so open it without --sample" }
   }
 
-  State { app: App(sample.town()), file, saved_revision: none }
+  State { app: App(sample.town(), path), file, saved_revision: none }
 }
 
 // Takes over the terminal, runs the view until it ends, and then puts the terminal back.

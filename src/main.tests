@@ -186,3 +186,34 @@ test "what a book brings in is saved, and the book is left as it was" with scena
     expect process.wait_for_exit(2s) == 0 and read_file("books/day1.csv") == book
   })
 }
+
+test "the heights are written each evening to the same path, and no work is written over"
+    with scenarios {
+  scenarios.run(main, autostart: false, () => {
+    first = start("--sample town.json")
+    press(first, "wheights.csv\r", "Wrote 11 heights")
+    first.type_text("q")
+    expect first.wait_for_exit(2s) == 0
+
+    book = "from,to,rise\nK,J,-1.25\n"
+    write_file("day2.csv", book)
+    second = start()
+    press(second, "bday2.csv\rwday2.csv\r", "isn't replaced")
+    press(second, "\x15town.json\r", "That's where the survey is kept.")
+    press(second, "\x15heights.csv\r", "Wrote 12 heights")
+    second.type_text("q")
+    expect second.wait_for_exit(2s) == 0 and saved_markers() == 12 and read_file("day2.csv") == book
+    expect (read_file("heights.csv") else "").contains("\nK,124.3101,2.5,unchecked\n")
+  })
+}
+
+test "the heights can't take the place of a survey that isn't saved yet" with scenarios {
+  scenarios.run(main, autostart: false, () => {
+    process = start(each("town.json", "./town.json"))
+    press(process, "w./town.json\r", "That's where the survey is kept.")
+    press(process, "\x15heights.csv\r", "Wrote 0 heights.")
+    expect read_file("town.json") is none
+    process.type_text("dmq")
+    expect process.wait_for_exit(2s) == 0 and saved_markers() == 1
+  })
+}

@@ -15,6 +15,7 @@ pub type Question =
   | scale
   | accuracy
   | book
+  | heights_file
 
 pub data Prompt { question: Question, typed: Text }
 
@@ -36,6 +37,7 @@ pub fn Question.label(self, current: Survey) -> Text {
     :scale => "Side of a map square in m:"
     :accuracy => "Standard error of a 1 km run in mm:"
     :book => "Field book to read:"
+    :heights_file => "Write the heights to:"
   }
 }
 
@@ -46,7 +48,7 @@ pub fn Question.current_answer(self, current: Survey) -> Text {
     :height(square) => current.markers[square].height.map(height => height.text()) else ""
     :rise(run) => current.runs[run].rise.map(rise => rise.text()) else ""
     :length(run) => current.runs[run].meters.map(meters => "{meters}") else ""
-    :mistake(_) | :book => ""
+    :mistake(_) | :book | :heights_file => ""
     :scale => "{current.square_meters}"
     :accuracy => current.accuracy.text()
   }
