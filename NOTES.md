@@ -94,5 +94,5 @@
   file that it leads to is written. It can't lead to the survey's own file, even before that's saved.
 - `w` replaces only a file that's empty or has nothing but heights: the first line, and then lines of
   a name, two numbers or blanks, and a status. It may have gained CRLF or a byte order mark. A file
-  that this session wrote isn't replaced if it has changed at all since.
+  that this session wrote isn't replaced if someone has changed it since, however little.
 - A marker's name is written exactly, even if a spreadsheet would take it for a formula or a number.

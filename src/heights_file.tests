@@ -11,7 +11,8 @@ const today = header + "A,1.0000,,fixed\nB,2.5000,2.0,unchecked\n"
 
 // Writes today's heights in a new session, and returns why they weren't written.
 fn refusal(typed: Str) -> Text? {
-  HeightsWriter("town.json").write(typed, today) catch e { return e.message }
+  var writer = HeightsWriter("town.json")
+  writer.write(typed, today) catch e { return e.message }
   none
 }
 
@@ -38,6 +39,23 @@ test "a file that has anything else is kept" {
   Fs.files["other"] = theirs
   expect refusal("other") == "That file has something besides heights, so it isn't replaced."
   expect Fs.files["other"] == theirs
+}
+
+test "heights that someone has changed during the session are kept, until they're removed" {
+  var writer = HeightsWriter(none)
+  writer.write("heights.csv", yesterday)
+  theirs = yesterday.replace("1.0000", "1.0001")
+  Fs.files["heights.csv"] = copy theirs.bytes
+  for typed in ["heights.csv", "/here/heights.csv"] {
+    expect writer.write(typed, today) fails NotWritten {
+      message: "That file has changed since you wrote it, so it isn't replaced.",
+    }
+  }
+
+  expect Fs.files["heights.csv"] == theirs.bytes
+  io.remove("heights.csv")
+  writer.write("heights.csv", today)
+  expect Fs.files["heights.csv"] == today.bytes
 }
 
 test "a file that can't be read is kept" {

@@ -4,6 +4,7 @@ import extra/tui
 import server/scenarios {
   HostProcess, becomes_true, main_host, read_file, run_command, start_command, write_file,
 }
+import ./heights_csv
 
 fn screen(process: HostProcess) -> Text {
   var pane = tui.Pane.new(80, 24, 0)
@@ -215,5 +216,22 @@ test "the heights can't take the place of a survey that isn't saved yet" with sc
     expect read_file("town.json") is none
     process.type_text("dmq")
     expect process.wait_for_exit(2s) == 0 and saved_markers() == 1
+  })
+}
+
+test "two copies that write to one path at once leave the whole of one's heights" with scenarios {
+  scenarios.run(main, autostart: false, () => {
+    copies = [start("--sample town.json"), start("empty.json")]
+    for process in copies { process.type_text("wheights.csv\r") }
+    for process in copies { press(process, "", "Wrote ") }
+
+    texts = [sample.town(), Survey()].map(
+      current => heights_csv.encode(current, App(current).results.value)
+    )
+    last = texts.find(read_file("heights.csv") else "") else panic("the file is neither's")
+
+    // The other copy finds that its file has been changed.
+    press(copies[1 - last], "wheights.csv\r", "has changed since you wrote it")
+    expect read_file("heights.csv") == texts[last]
   })
 }
