@@ -70,6 +70,14 @@ class Session:
         os.write(self.keyboard, f"{path}\r".encode())
         return self.wait_for(f"Book read: {counts}".replace(" ", ""))
 
+    def write_heights(self, message):
+        """Returns the fields of each marker's line. Every survey's heights replace the last's."""
+        self.press("w", "Write the heights to:")
+        os.write(self.keyboard, b"heights.csv\r")
+        assert self.wait_for(message.replace(" ", "")) < 2, "the margin is for a busy machine"
+        with open("heights.csv") as file:
+            return [line.split(",") for line in file.read().splitlines()[1:]]
+
     def quit(self):
         os.write(self.keyboard, b"q")
         try:
@@ -92,6 +100,8 @@ session.press("", f"{len(pairs) - 8} located")
 session.press("2", "locates 2")
 session.press("4", "is about 250.0 mm")
 session.press("\r\r" + CLEAR_LINE + "\r5" + PAGE_DOWN, f"{heights[places[10]]:.4f}")
+lines = session.write_heights("Wrote 10,000 heights.")
+assert [line[:2] for line in lines] == [[f"M{i}", f"{heights[at]:.4f}"] for i, at in enumerate(places)]
 assert "rise" not in session.quit()["runs"][1]
 
 # The same, with the ordinary errors of 200 m runs. Among so many, chance raises false alarms, and
@@ -127,6 +137,8 @@ session = Session("path.json", saved)
 session.press("2", "locates 1")
 session.press("3", "5000.0")
 session.press("4", f"{len(places) - 1} blamed")
+lines = session.write_heights("Wrote 10,000 heights, but see the warning on page 5.")
+assert [line[3] for line in lines] == ["fixed"] + (len(places) - 2) * ["adjusted"] + ["fixed"]
 session.quit()
 
 # The same, leveled twice, with one section wrong both times. One wrong known height explains that.
