@@ -58,8 +58,19 @@ fn rests_on_unchecked_run(checked: Checks) -> List<Bool> {
 
 // Whether a file has nothing that new heights wouldn't make up for, which is true of an empty one.
 pub fn has_only_heights(bytes: [u8]) -> Bool {
-  rows = csv.rows(bytes.utf8() else return false, ',') catch _ { return false }
-  rows.is_empty() or (rows[0] == column_names and rows[1..].all(is_markers_line))
+  // This stops at the first line that's wrong, since a mistyped path may lead to a huge file.
+  var rows = csv.reader(bytes.utf8() else return false, ',')
+  rows.max_cells = column_names.size
+  {
+    if rows.next() and rows.row != column_names { return false }
+    while rows.next() {
+      if not is_markers_line(rows.row) { return false }
+    }
+  } catch _ {
+    return false
+  }
+
+  true
 }
 
 fn is_markers_line(fields: List<Text>) -> Bool {

@@ -22,7 +22,7 @@ pub fn HeightsWriter.write(edit self, typed: Str, contents: Str) {
 
   if typed.is_blank() { fail NotWritten { message: typed_path.hint } }
   @replace(typed_path.resolve(typed), contents) catch io.Error(e) {
-    fail NotWritten { message: "Can't write the heights: {e.reason.no_effect_error().reason}." }
+    fail NotWritten { message: "Can't write there: {e.reason.no_effect_error().reason}." }
   }
 }
 

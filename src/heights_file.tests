@@ -61,7 +61,7 @@ test "heights that someone has changed during the session are kept, until they'r
 test "a file that can't be read is kept" {
   Fs.files["heights.csv"] = copy yesterday.bytes
   file_details.chmod("heights.csv", 0o200)
-  expect refusal("heights.csv") == "Can't write the heights: access is denied."
+  expect refusal("heights.csv") == "Can't write there: access is denied."
   expect Fs.files["heights.csv"] == yesterday.bytes
 }
 

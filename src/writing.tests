@@ -80,8 +80,9 @@ test "after a bad path the prompt stays open, until Esc" {
   io.make_folders("books")
   (path, reason) = each(
     ("", "Type the path of a CSV file."),
-    ("books", "Can't write the heights: it's a folder."),
-    ("missing/heights.csv", "Can't write the heights: no such file or folder."),
+    ("books", "Can't write there: it's a folder."),
+    ("missing/heights.csv", "Can't write there: no such file or folder."),
+    ("/dev/null", "a device that can't be used here."),
   )
 
   var planner = Driver(sample.town())
