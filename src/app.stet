@@ -288,6 +288,16 @@ fn App.read_book(edit self, path: Str) -> Bool {
 
 // If the file isn't written, this says why and returns false.
 fn App.write_heights(edit self, path: Str) -> Bool {
+  // Writing isn't a change.
+  claim identical(self, App { ..old self, notice: @notice, heights_writer: @heights_writer })
+
+  // **As shown.** What's written is made from the results that page 5 has now.
+  claim before HeightsWriter.write(_, typed, contents) {
+    typed == path and contents == heights_csv.encode(old @survey.value, old @results.value)
+  }
+
+  claim result == (HeightsWriter.write returned _)
+
   @heights_writer.write(path, heights_csv.encode(@survey.value, @results.value)) catch e {
     @notice = e.message
     return false

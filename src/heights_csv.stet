@@ -18,8 +18,9 @@ table Status | text: Str {
 // A marker's line. A number that it doesn't have is blank.
 data Line { name: Text, height: Text, error_mm: Text, status: Status }
 
-// `results` has to be that of `current`.
 pub fn encode(current: Survey, results: Results) -> Text {
+  proved require current.is_measured_as(results.fit.checks.net)
+
   var writer = csv.Writer.for_programs(',', line_ending: :lf)
   writer.write_row(column_names)
   for line in lines(current, results) {
@@ -30,6 +31,25 @@ pub fn encode(current: Survey, results: Results) -> Text {
 }
 
 fn lines(current: Survey, results: Results) -> List<Line> {
+  proved require current.is_measured_as(results.fit.checks.net)
+
+  // Every marker has a line, in order, with its own name and page 5's digits.
+  claim result.size == current.markers.size and every marker in 0..result.size {
+    result[marker].name == current.markers.value_at(marker).name
+      and result[marker].height == (heights.height_digits(results, marker) else "")
+      and result[marker].error_mm == (heights.error_digits(results, marker) else "")
+  }
+
+  // A known height is handed over as it was entered, and no other is called fixed.
+  claim every marker in 0..result.size {
+    line = result[marker]
+    if current.markers.value_at(marker).height is some(entered) {
+      line.status is :fixed and line.height == entered.text() and line.error_mm == ""
+    } else {
+      line.status is not :fixed
+    }
+  }
+
   net = results.fit.checks.net
   is_unchecked = rests_on_unchecked_run(results.fit.checks)
   List.filled_by(current.markers.size, marker => Line {

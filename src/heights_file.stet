@@ -19,6 +19,7 @@ pub fn HeightsWriter.new(take survey_path: Path?) -> HeightsWriter { HeightsWrit
 pub fn HeightsWriter.write(edit self, typed: Str, contents: Str) {
   // **Whole or not at all.** An update replaces a file in one step, and makes no folder.
   claim never uses files except [files.read, io.update]
+  claim io.update.calls.size <= 1 and (if succeeds { io.update returned _ })
 
   if typed.is_blank() { fail NotWritten { message: typed_path.hint } }
   @replace(typed_path.resolve(typed), contents) catch io.Error(e) {
