@@ -23,6 +23,7 @@ Move with the arrows or `hjkl`. Press `?` for all of the keys, `u` to undo and `
 4. **Read the results.** Page `3` has the loops, `4` the blame and `5` the heights. These are
    adjusted by least squares, with each run weighted by one over its length. The title shows
    `3 Loops!` while a loop is over its limit, and `4 Blame!` while anything is blamed.
+5. **Hand over.** Press `w` to write the heights to a file.
 
 | Run | Grade | A mistake in it |
 |-|-|-|
@@ -80,6 +81,39 @@ Rule 1 goes by the rise alone, and doesn't know which book it came from. So an i
 another book is taken as already there. And a rise that you've since corrected or cleared comes back
 when you reread its book, unless you mend the book too.
 
+## Writing the heights
+Press `w` on any page, and type a path. Esc cancels. The file is UTF-8 CSV, with a line for every
+marker, in page 5's order and with its digits. For the sample, it's:
+
+    marker,height,error_mm,status
+    A,112.4800,,fixed
+    B,110.1487,1.1,adjusted
+    C,115.7997,1.4,adjusted
+    D,106.3832,1.1,adjusted
+    E,104.9129,1.1,adjusted
+    F,107.3198,1.2,adjusted
+    G,101.6546,1.4,adjusted
+    H,99.8661,1.2,adjusted
+    I,98.2150,,fixed
+    J,123.0601,2.1,unchecked
+    K,,,no height
+    L,96.4736,2.1,unchecked
+
+| Status | What it means |
+|-|-|
+| `fixed` | A known height, even a suspected one. Its error is blank |
+| `no height` | No measured runs lead to it from a known height. Both numbers are blank |
+| `unchecked` | It rests on an unchecked run |
+| `adjusted` | Any other |
+
+If page 5 has a warning, the file is still written. The message points to the warning, but the file
+doesn't have it.
+
+Write to the same path each evening, and the new heights replace the old, whole or not at all. No
+folder is made. So that a slip can't cost you work, it won't write over the survey, a field book or
+any other file that has more than heights, nor over heights that someone has changed since this
+session wrote them. The prompt then stays open, for another path.
+
 ## Large surveys
 These times are for square grids whose rises have ordinary random errors of the stated accuracy, and
 no mistake at all. The screen waits while it works.
@@ -94,7 +128,8 @@ time. With exact rises, the larger grid takes about a second. A mistake that's w
 still listed first. Many known heights make it slower: with 900 of them, it takes from 15 s to a
 minute, depending on where they are.
 
-Reading a book of 20,000 measurements takes about as long as opening the survey that results.
+Reading a book of 20,000 measurements takes about as long as opening the survey that results. Writing
+10,000 heights takes about 0.1 s.
 
 ## What's proved
 A loop here includes a path between known heights.
@@ -120,8 +155,15 @@ A loop here includes a path between known heights.
   of its own, between its markers, with exactly its rise. If it's refused, the survey, undo and redo
   are as they were. Finding the measurements and the faults in the CSV is only tested, and so is
   that a good book is accepted.
+- The heights that are written come from the results that page 5 has at that moment. Each marker is
+  given a line, in order, with its name and the digits that page 5 is given. A known height is as it
+  was entered, and only those are `fixed`. Working out the other digits and statuses is only tested,
+  and so is turning the lines into CSV.
+- Writing the heights leaves the survey, the page, the selection, undo and redo alone, and only
+  counts as done if the file was saved. It makes at most one change to the disk, by the library's
+  call that replaces a file in one step. Which files it refuses is only tested.
 - Every change raises the count that saving goes by, a save that fails isn't counted as done, and
-  nothing but the save writes a file. What a save does is only tested.
+  nothing writes a file but the save and the writing of heights. What a save does is only tested.
 
 The search for loops isn't proved. Its answer is checked on every call: each loop has to close, and
 together they have to account for every run. The proofs about grades and blame rest on that check,
@@ -141,17 +183,21 @@ never panics.
   is whole.
 - Which run a book's measurement goes to, and with what length, against a model of the three rules.
   That a new route is a shortest one, and that reading a book again changes nothing.
+- That each line of the heights' file says what page 5 does, on random towns. Writing it with a full
+  or failing disk, a power cut and two copies at once, and that other work isn't written over.
 - The keys, and undo.
 - Saving, with a failing disk, a kill, Ctrl-Z, two copies at once, and a file that's unreadable or
   that someone else has changed.
 - Surveys of 10,000 markers, with exact rises, ordinary errors, a mistake in every run and one wrong
-  known height among 900, and books of 20,000 measurements.
+  known height among 900, books of 20,000 measurements, and files of 10,000 heights.
 
 ## The code
 | In src/ | What it has |
 |-|-|
 | grid, survey, survey_file, sample | Roads, markers and runs, and their file |
 | book_file, field_book, reading, router | A field book's file, its measurements, their runs and new routes |
+| heights, heights_csv, heights_file | The heights as they're shown, their CSV and its file |
+| typed_path | The paths that the user types |
 | network, paths, loops, completeness, checks | The loops, and each run's grade |
 | solver, adjustment, blame, rivals | Least squares, and the search for mistakes |
 | suggest, trial | Runs to add, and mistakes to try |
