@@ -132,43 +132,42 @@ Reading a book of 20,000 measurements takes about as long as opening the survey 
 10,000 heights takes about 0.1 s.
 
 ## What's proved
-A loop here includes a path between known heights.
+A loop here includes a path between known heights. The proofs stop short of the keys and the screen,
+so what a key does, and what the map, the lists and the text beside them show, is only tested.
 
 - What's graded and adjusted is the survey as it is now: its own fixed markers, runs, ends, lengths
   and rises, after any change, undo or redo.
 - A run is graded unchecked if it's in no loop, and only then. Any other is located if loops tell it
   from every other run, and caught if they don't.
 - Measured runs that no loop tells apart are blamed together, and an unchecked or unmeasured run is
-  never blamed. That the right runs are blamed, or any at all, is only tested. So is the blame when
-  several mistakes could as well be in another set of runs.
-- The map and its legend are given that grade or blame for each run. Drawing them is only tested,
-  and so are the lists beside the map, and the blame that a trial adds to it.
+  never blamed. The rest of the blame is only tested: that the right runs are blamed, or any at all,
+  which known heights are suspected, and where else several mistakes could be.
+- The map and its legend are given that grade or blame for each run. The blame for a mistake that
+  you try with `t` is only tested.
 - Adjustment returns every fixed height exactly as it was entered, even one that's suspected.
-  Printing it is only tested, and so is all of the blame of known heights.
-- While any listed loop is over its limit, page 5 is given a warning to show. Working out a loop's
-  mismatch and limit is only tested, and so is drawing the warning and the title's mark.
+- While any listed loop is over its limit, there's a warning for page 5 to show. Working out whether
+  a loop is over its limit is only tested.
 - Every run follows roads from one marker to another, even in a file that was edited by hand.
-- Removing a run or a marker leaves the runs that remain as they were, and removes no others than
-  that run, or those that end at the marker.
+- Removing a run removes no other, and removing a marker removes only the runs that end at it. The
+  runs that remain are as they were.
 - Reading a book never changes a marker, or a run that was already measured.
-- If a book is accepted, no fault was found in it, and each measurement that was found is in a run
-  of its own, between its markers, with exactly its rise. If it's refused, the survey, undo and redo
-  are as they were. Finding the measurements and the faults in the CSV is only tested, and so is
-  that a good book is accepted.
-- The heights that are written come from the results that page 5 has at that moment. Each marker is
-  given a line, in order, with its name and the digits that page 5 is given. A known height is as it
-  was entered, and only those are `fixed`. Working out the other digits and statuses is only tested,
-  and so is turning the lines into CSV.
-- Writing the heights leaves the survey, the page, the selection, undo and redo alone, and only
-  counts as done if the file was saved. It makes at most one change to the disk, by the library's
-  call that replaces a file in one step. Which files it refuses is only tested.
-- Every change raises the count that saving goes by, a save that fails isn't counted as done, and
-  nothing writes a file but the save and the writing of heights. What a save does is only tested.
+- A book goes in whole or not at all. If it's accepted, each measurement is in a run of its own,
+  between its markers, with exactly its rise. If a fault is found, it's refused, and the survey, undo
+  and redo are as they were. Finding the measurements and the faults in the CSV is only tested, and
+  so is that a good book is accepted.
+- The heights to write are made from the current results, with a line for each marker, in order and
+  with its name. A known height is as it was entered, and only those are `fixed`. The other digits
+  and statuses are only tested, and so is that they match page 5.
+- Writing the heights leaves the survey, the page, the selection, undo and redo alone. It replaces at
+  most one file, in one step, and only counts as done if that worked. That the path you typed ends up
+  with those lines, as CSV, is only tested, and so is which files it refuses to replace.
+- Every change counts as new work to save, and a save that fails isn't counted as done. Nothing
+  writes a file but the save and the writing of heights. When it saves, and what, is only tested.
 
 The search for loops isn't proved. Its answer is checked on every call: each loop has to close, and
 together they have to account for every run. The proofs about grades and blame rest on that check,
-so a fault in the search would be a panic, and not a wrong grade. Nothing proves that the program
-never panics.
+so a fault in the search would stop the program, and not give a wrong grade. Nothing proves that the
+program never crashes.
 
 ## What's only tested
 - That the search for loops passes its check, on random networks and large ones.
