@@ -69,3 +69,67 @@ All of it was in the built program, on a pseudo-terminal.
 - Names with commas, quotes, a byte order mark, wide letters and up to 2,000,000 characters.
 - Books with CR, CRLF, unclosed quotes, line breaks in fields, escape codes and a repeated first line.
 - Surveys that were cut short, mistyped or moved while open, and a terminal closed just after a change.
+
+## 2027-01-09, a second review, at feb1f43
+Two more bugs. The code hasn't changed since the review above, so its bug is still open too. I found
+no panic.
+
+### Bug: in a large survey, a change that's on the screen can wait a minute to be saved, and be lost
+**Input.** Open a grid of 100 by 100 markers, with 900 known heights and ordinary errors in its rises
+(as `test/large.py` makes them). Press `d` and `K`, to lay five squares of road. Once they show, wait
+0.2 s and press `m`. The screen waits while it works. Close the terminal 20 s later.
+
+**Right answer.** The file has the road. NOTES.md says that "a change is saved within half a second of
+being shown", and rule 7 that work isn't lost.
+
+**What it did.** The file had neither the road nor the marker. With the terminal left open, the road
+was saved 51 s after it was shown, or 4 s after with one known height. Renaming a marker and then
+pressing `x` within 0.35 s delays the save too, and a SIGHUP during the wait lost the name.
+
+### Bug: Enter on page 4 can open a sound run in place of the blamed one
+**Input.** In the sample, press `f` on A and change its height to 112.58. Press `4`, which lists two
+mistakes. Press `f` and put back 112.48, which leaves only `#4 B→E`. Press Enter twice, as README.md
+says, to correct it.
+
+**Right answer.** It asks for the rise of #4 B→E. NOTES.md says that Enter "opens page 1 on its first
+run", and the help that it goes "to what's blamed".
+
+**What it did.** It asked for the rise of #1 A→B, which isn't blamed. The prompt names the run, but
+someone who types on will replace or clear a good measurement. It happens after moving or undoing on
+page 4 as well. In a fresh sample, `4`, `H`, Enter and `x` says "Removed #3 A→D".
+
+### For the owner to decide
+README.md or NOTES.md allows for each of these, or is silent. I saw them all.
+
+11. **A suggested repeat forgets its run's given length, which skews the heights.** A is fixed at 100,
+    and A→B rises 1. It's 200 m on the map, and is given 5000 m. Page 2 suggests the same route as
+    "200 m". Add it, and enter 1.012. B is then 101.0115 ± 0.9, with no warning. If a book adds the
+    repeat instead, it takes the 5000 m, and B is 101.0060 ± 3.2.
+12. **"A mistake over 7.1 mm would be caught" is only sure if the other runs are exact.** Page 1 says
+    that of the sample's #1. With ordinary errors in every run, a mistake of 8 mm raised no alert in
+    116 of 400 surveys, and one of 12 mm in one.
+13. **Two equal mistakes can be blamed on one sound run, with no word of doubt.** In the sample,
+    correct #4, and enter -2.2672 for #1 and 5.5918 for #2, as if the staff had stood 50 mm too high
+    on B that day. Page 4 says "The rise of #4 B→E is about 48.9 mm too high. Measure it again, or
+    clear it." Clearing it removes every warning, and leaves B 50 mm too high. No program could tell
+    this from one mistake, but the page could say that it supposes one.
+14. **Page 2 can miss that a whole village has no height.** Two villages are 3 km apart on one road.
+    Each has seven markers on side roads, with a run between every two, and only the first has a
+    known height. Page 1 has all 42 runs as located, and page 2 says "No short run along these roads
+    would improve the plan."
+15. **Mending a length in a book does nothing.** Read `A,B,1.0,2500`, mend the length to 250, and read
+    it again. It says "1 already there", and the run stays 2.5 km long.
+
+### What I tried
+All of it was in the built program, on a pseudo-terminal.
+
+- Blame with ordinary errors in every run. One clear mistake in a checked run (800 surveys) or a known
+  height (600) was always named. Of 1,500 surveys with two, 60 left one out. In each of those the two
+  were of one size, and passed for one mistake or none, as in number 13.
+- The selection after moving, undoing and changing pages, and a suggestion followed through to page 5.
+- Saving with a key held down, with typing ahead, and with signals and a closed terminal during a
+  wait. Surveys that are private, reached by links, or in a missing folder.
+- Surveys edited by hand, with unknown or repeated fields and odd numbers, and odd numbers at a prompt.
+- Lines leveled both ways, ladders, a hub, and 500 repeats of a small network, with up to 20,000 runs.
+  Each opened within 7 s, and no page took over 2 s.
+- Keypad and lock keys, resizing down to 1 by 1, other terminal types, and names in other scripts.
