@@ -1,9 +1,12 @@
 // These tests run the real main on a simulated machine.
+import sim
 import tasks
 import extra/tui
 import server/scenarios {
-  HostProcess, becomes_true, main_host, read_file, run_command, start_command, write_file,
+  HostProcess, becomes_true, main_host, read_file, remove_file, run_command, set_disk_fault,
+  start_command, write_file,
 }
+import ./driver { Driver }
 import ./heights_csv
 
 fn screen(process: HostProcess) -> Text {
@@ -60,6 +63,79 @@ test "a change is saved within half a second, even while keys keep coming" with 
 
       expect saved_markers() == markers
     }
+  })
+}
+
+// Starts on a file that has the sample. Reading slow/book.csv then takes until the disk is mended,
+// so it stands for any key, however slow.
+fn start_with_slow_book() -> HostProcess {
+  sim.set_max_delay(0ms)
+  write_file("town.json", survey_file.encode(sample.town()))
+  write_file("slow/book.csv", "from,to,rise\n")
+  set_disk_fault(:stalled("slow"))
+  start()
+}
+
+const slow_key = "\x1bbslow/book.csv\r"
+
+const changes = ["dK", "x", "m\x15quay\r", "f\x15\r", "2\r", "u", "U", "s\x15250\r"]
+
+test "whatever has been shown is saved within half a second, however long the next key takes" (
+  steps: [(u8, u8); 4],
+) with scenarios {
+  scenarios.run(main, autostart: false, () => {
+    process = start_with_slow_book()
+    var model = Driver(sample.town()), pause = 0ms
+    for (choice, ticks) in steps {
+      keys = "\x1b" + changes[choice % changes.size]
+      process.type_text(keys)
+      _ = model.press(keys)
+      pause = 2ms * (ticks % 250)
+      _ = tasks.sleep(pause)
+    }
+
+    process.type_text(slow_key)
+    _ = tasks.sleep(500ms - pause)
+    expect survey_file.decode(read_file("town.json") else "") == model.state.survey.value
+    set_disk_fault(:ok)
+    press(process, "", "Book read")
+  })
+}
+
+test "a save that fails is reported within half a second, however long the next key takes"
+    with scenarios {
+  scenarios.run(main, autostart: false, () => {
+    process = start_with_slow_book()
+    write_file("town.json", "someone else's")
+    process.type_text("x")
+    pause = each(1ms, 100ms, 190ms, 200ms, 210ms, 400ms)
+    _ = tasks.sleep(pause)
+    process.type_text(slow_key)
+    _ = tasks.sleep(500ms - pause)
+    expect screen(process).starts_with(" NOT SAVED: ")
+
+    // Once a save has gone through, the message goes.
+    remove_file("town.json")
+    _ = tasks.sleep(500ms)
+    expect saved_markers() == 12
+    set_disk_fault(:ok)
+    press(process, "", "Book read")
+    expect screen(process).starts_with(" Height Survey Loops")
+  })
+}
+
+test "a signal during a slow key doesn't stop the save" with scenarios {
+  scenarios.run(main, autostart: false, () => {
+    process = start_with_slow_book()
+    for keys in ["X", slow_key] {
+      process.type_text(keys)
+      _ = tasks.sleep(10ms)
+    }
+
+    process.signal(each(:hup, :term))
+    _ = tasks.sleep(480ms)
+    expect saved_markers() == 11
+    set_disk_fault(:ok)
   })
 }
 
