@@ -27,6 +27,8 @@
 13. A book goes in whole or not at all.
 14. A file of heights has exactly the heights that page 5 shows when it's written.
 15. A file of heights is written whole or not at all.
+16. A change that I've seen is saved within half a second, or I'm told that the save failed, whatever
+    I press next and however long that takes.
 
 ## Other rules
 - The planner draws the map, on a grid of squares.
@@ -71,8 +73,8 @@
   road. Those that tie markers to a known height come first, then those that check unchecked runs,
   and then the rest. Within each kind, they're ordered by gain for their length.
 - Undo goes back 100 changes, and a stroke of road counts as one.
-- A change is saved within half a second of being shown. If the survey still can't be saved at the
-  end, it's printed as JSON, and the program exits with 1.
+- A failed save is tried again until it works. If the survey still can't be saved at the end, it's
+  printed as JSON, and the program exits with 1.
 - Only a change causes a save, so a file that's deleted or replaced after the last one isn't noticed.
 - A book's path is taken from the folder that the program was started in, less any spaces around it,
   and `~` isn't expanded. It has to be an ordinary file, and is never written to.

@@ -116,7 +116,7 @@ session wrote them. The prompt then stays open, for another path.
 
 ## Large surveys
 These times are for square grids whose rises have ordinary random errors of the stated accuracy, and
-no mistake at all. The screen waits while it works.
+no mistake at all. The screen waits while it works, but saving goes on.
 
 | Markers | Runs | Opening it, or entering one rise | Runs blamed by chance |
 |-|-|-|-|
@@ -186,7 +186,7 @@ program never crashes.
   or failing disk, a power cut and two copies at once, and that other work isn't written over.
 - The keys, and undo.
 - Saving, with a failing disk, a kill, Ctrl-Z, two copies at once, and a file that's unreadable or
-  that someone else has changed.
+  that someone else has changed. That a slow key holds up neither a save nor the news that it failed.
 - Surveys of 10,000 markers, with exact rises, ordinary errors, a mistake in every run and one wrong
   known height among 900, books of 20,000 measurements, and files of 10,000 heights.
 
@@ -194,6 +194,7 @@ program never crashes.
 | In src/ | What it has |
 |-|-|
 | grid, survey, survey_file, sample | Roads, markers and runs, and their file |
+| autosave | The thread that saves, and what it shares with the screen |
 | book_file, field_book, reading, router | A field book's file, its measurements, their runs and new routes |
 | heights, heights_csv, heights_file | The heights as they're shown, their CSV and its file |
 | typed_path | The paths that the user types |

@@ -78,7 +78,7 @@ fn start_with_slow_book() -> HostProcess {
 
 const slow_key = "\x1bbslow/book.csv\r"
 
-const changes = ["dK", "x", "m\x15quay\r", "f\x15\r", "2\r", "u", "U", "s\x15250\r"]
+const changes = ["dK", "x", "m\x15Z\r", "f\x15\r", "2\r", "u", "U", "s\x15250\r"]
 
 test "whatever has been shown is saved within half a second, however long the next key takes" (
   steps: [(u8, u8); 4],
@@ -136,6 +136,28 @@ test "a signal during a slow key doesn't stop the save" with scenarios {
     _ = tasks.sleep(480ms)
     expect saved_markers() == 11
     set_disk_fault(:ok)
+  })
+}
+
+test "a change that's made during a save is saved too, by Ctrl-Z and the end as well" (
+  pauses: [u8; 4],
+  is_full: Bool,
+) with scenarios {
+  scenarios.run(main, autostart: false, () => {
+    process = start()
+    set_disk_fault(:slow(80ms), optional: true)
+    if is_full { main_host().edit_disk(disk => disk.free_bytes = 0) }
+    for i, keys in ["dm", "Lm", "Lm\x1a", "Lm"] {
+      process.type_text(keys)
+
+      // Keys that come before it has resumed are meant for the shell.
+      if keys.ends_with("\x1a") { _ = tasks.sleep(2s) }
+      _ = tasks.sleep(2ms * pauses[i])
+    }
+
+    main_host().edit_disk(disk => disk.free_bytes = 1 << 20)
+    process.type_text("q")
+    expect process.wait_for_exit(5s) == 0 and saved_markers() == 4
   })
 }
 

@@ -1,4 +1,5 @@
 // Lays out the screen.
+import colors { ColorSupport }
 import extra/term_ui as ui
 import extra/tui { Style }
 import ./app { App, Page, Tool }
@@ -43,13 +44,22 @@ pub fn show(edit state: App) {
   input_line(edit state)
 }
 
+const not_saved_style = Style { color: :red, reverse: true, bold: true }
+
+fn not_saved(problem: Str) -> Text { " NOT SAVED: {problem}" }
+
+// Puts a failed save's message straight on the terminal, for when the view is too busy to show it.
+pub fn overdraw_title(problem: Str, palette: ColorSupport) {
+  message = tui.Run { text: not_saved(problem), style: not_saved_style }
+
+  // This saves the cursor, clears the first row, and puts the cursor back afterward.
+  Stdout.write("\x1b7\x1b[H\x1b[2K{tui.format_runs([message], palette)}\x1b8")
+  _ = Stdout.flush()
+}
+
 fn title_bar(state: App) {
   if state.save_problem is some(problem) {
-    return ui.label(" NOT SAVED: {problem}", style: Style {
-      color: :red,
-      reverse: true,
-      bold: true,
-    })
+    return ui.label(not_saved(problem), style: not_saved_style)
   }
 
   ui.row(style: Style { reverse: true }, () => {

@@ -1,0 +1,164 @@
+// Saves the survey on a thread of its own, since a key can keep the view busy for minutes.
+import colors { ColorSupport }
+import cores
+import tasks
+import extra/term_ui as ui
+import ./app { App }
+import ./survey { Survey }
+import ./survey_file { SurveyFile }
+import ./view
+
+// Changes that come this close together are saved together. This leaves time to finish one write
+// and make another, so that a change is on the disk within half a second.
+const save_delay = 200ms
+
+const desk_changed = tasks.Notify.new()
+
+// The view has to run again when this is woken.
+pub const problem_changed = tasks.Notify.new()
+
+pub locked port Desk = Handover {
+  offer,
+  enter_view,
+  leave_view,
+  begin_save,
+  end_save,
+  close,
+  is_saved,
+  is_closed,
+  problem,
+}
+
+// What the view and the saving thread share.
+pub type Handover {
+  file: SurveyFile?,       // none while a save has it
+  offered_revision: Int?,  // the App's revision that was last offered, or that the file began with
+  palette: ColorSupport,
+  unsaved: Frozen<Survey>? = none,
+  failure: Text? = none,  // why the last save failed
+  is_view_running: Bool = false,
+  is_title_overdrawn: Bool = false,
+  has_view_ended: Bool = false,
+}
+
+pub fn Handover.new(
+  take file: SurveyFile,
+  saved_revision: Int?,
+  palette: ColorSupport,
+) -> Handover {
+  Handover { file, offered_revision: saved_revision, palette }
+}
+
+fn Handover.is_saved(self) -> Bool { @unsaved is none }
+fn Handover.is_closed(self) -> Bool { @has_view_ended }
+fn Handover.problem(self) -> Text? { @failure }
+
+fn Handover.offer(edit self, take current: Frozen<Survey>, revision: Int) {
+  if @offered_revision == revision { return }
+  (@offered_revision, @unsaved) = (revision, current)
+  desk_changed.wake_all()
+}
+
+fn Handover.enter_view(edit self) { @is_view_running = true }
+
+// Returns whether the title was drawn over meanwhile.
+fn Handover.leave_view(edit self) -> Bool {
+  @is_view_running = false
+  replace(edit @is_title_overdrawn, false)
+}
+
+// `survey` is none if there's nothing to save.
+data Save { file: SurveyFile, survey: Frozen<Survey>? }
+
+// Returns none while another save is under way.
+fn Handover.begin_save(edit self) -> Save? {
+  Save { file: try @file.take(), survey: @unsaved.take() }
+}
+
+fn Handover.end_save(edit self, take save: Save, take failure: Text?) {
+  // A survey that couldn't be saved is still to do, unless a later one has taken its place.
+  claim if old failure is not none { @unsaved == (old @unsaved else old save.survey) }
+  claim if old failure is none { @unsaved == old @unsaved }
+
+  if failure is some(problem) {
+    if @unsaved is none { @unsaved = save.survey }
+
+    // The view may be busy for minutes. While it runs, nothing else draws or leaves the screen.
+    if @is_view_running {
+      view.overdraw_title(problem, @palette)
+      @is_title_overdrawn = true
+    }
+  }
+
+  if failure != @failure { problem_changed.wake_all() }
+  (@file, @failure) = (save.file, failure)
+  desk_changed.wake_all()
+}
+
+fn Handover.close(edit self) {
+  @has_view_ended = true
+  desk_changed.wake_all()
+}
+
+// Saves the last survey that was offered, if that's still to do.
+pub fn save_now() {
+  // A save that failed is never taken for done.
+  claim before Desk.end_save(ended, failure) {
+    failure is not none or ended.survey is none or SurveyFile.save returned _
+  }
+
+  :ok(begun) = tasks.uncanceled(forever, () => desk_changed.wait_for_item(() => Desk.begin_save()))
+    else panic("nothing interrupts the wait")
+  var save = begun
+  if save.survey is some(current) {
+    save.file.save(current.value) catch e {
+      Desk.end_save(save, "{e}")
+      fail e
+    }
+  }
+
+  Desk.end_save(save, none)
+}
+
+// After a failure the work goes on, and the save is tried again.
+fn try_to_save() {
+  save_now() catch _ {}
+}
+
+fn keep_saving() {
+  while desk_changed.wait_until(() => not Desk.is_saved() or Desk.is_closed()) {
+    if desk_changed.wait_until(save_delay, () => Desk.is_closed()) { return }
+    try_to_save()
+  }
+}
+
+// Keeps saving until `run_view` returns. A signal doesn't stop that, since the view may be too busy
+// to return before the program is ended.
+pub fn alongside<R: Copy + Owned>(run_view: concurrent fn() -> R) -> R {
+  (_, result) = tasks.all(
+    () => cores.each(2, core => if core == 1 { tasks.uncanceled(forever, keep_saving) }),
+    () => {
+      result = run_view()
+      Desk.close()
+      result
+    },
+  )
+
+  result
+}
+
+// Runs the view once, and offers the survey before the screen can show it.
+pub fn show(edit state: App) {
+  Desk.enter_view()
+  state.save_problem = Desk.problem()
+  view.show(edit state)
+  Desk.offer(state.survey, state.revision)
+
+  // No thread runs while the program is suspended, so this saves first, and passes the key on.
+  ui.intercept_keys(event => {
+    if event is :key(:char('z'), :ctrl) { try_to_save() }
+    false
+  })
+
+  if Desk.leave_view() { ui.repaint() }
+}
