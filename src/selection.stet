@@ -118,8 +118,26 @@ fn App.run_to_change(edit self) -> Size? {
   none
 }
 
+spec fn App.is_at_run(self, run: Size) -> Bool {
+  @page is :runs and @selected == run and @survey.runs.get(run) is some(opened) and opened.route.has(@cursor)
+}
+
 // Does the usual thing with the selected row.
 pub fn App.activate(edit self) {
+  // **Only what it names.** A mistake leads to its first run, or else to its first marker.
+  claim if old @page is :blame and old @row_count() > 0 {
+    finding = @results.verdict.findings[old @selected]
+    if finding.runs.first() is some(run) {
+      @is_at_run(run)
+    } else if finding.markers.first() is some(marker) {
+      @page is :heights and @selected == marker and @survey.markers.keys().get(marker) == @cursor
+    }
+  }
+
+  claim if old @page is :loops and old @row_count() > 0 {
+    any step in @results.fit.checks.loops[old @selected].steps { @is_at_run(step.run) }
+  }
+
   match @page {
     :runs => @enter_rise()
     :suggest => @accept_suggestion()
