@@ -29,6 +29,7 @@
 15. A file of heights is written whole or not at all.
 16. A change that I've seen is saved within half a second, or I'm told that the save failed, whatever
     I press next and however long that takes.
+17. Enter on a mistake never takes me to something that it doesn't name.
 
 ## Other rules
 - The planner draws the map, on a grid of squares.
@@ -59,10 +60,13 @@
 - A known height is a suspect just as a run is, if measured runs join it to another. Its mistake is
   the height entered, minus the height that the measured runs and the other known heights give it.
 - Suspects that can't be told apart are one mistake, which names its known heights first. It names
-  up to six suspects, and counts the rest.
+  up to six suspects, and counts the rest. If it has runs, the first is always among those six.
 - On pages 3 to 5, a suspected marker has the color of blame. The legend counts only runs.
 - Selecting a mistake on page 4 takes the cursor to its first marker, or else to its first run. Enter
-  opens page 1 on its first run, or else page 5 on its first marker.
+  opens page 1 on its first run, or else page 5 on its first marker, and takes the cursor there,
+  wherever that was.
+- Enter on page 3 opens page 1 on a run of the selected loop, and takes the cursor there. It's one
+  that's under the cursor, or else the loop's first.
 - The grades suppose one mistake at a time. A small mistake in a located run may still be blamed on
   several, if they explain it almost equally well.
 - Mistakes of one size are also blamed on any other suspects that could take their place together,

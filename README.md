@@ -133,7 +133,8 @@ Reading a book of 20,000 measurements takes about as long as opening the survey 
 
 ## What's proved
 A loop here includes a path between known heights. The proofs stop short of the keys and the screen,
-so what a key does, and what the map, the lists and the text beside them show, is only tested.
+so which command a key gives, and what the map, the lists and the text beside them show, is only
+tested.
 
 - What's graded and adjusted is the survey as it is now: its own fixed markers, runs, ends, lengths
   and rises, after any change, undo or redo.
@@ -144,6 +145,8 @@ so what a key does, and what the map, the lists and the text beside them show, i
   which known heights are suspected, and where else several mistakes could be.
 - The map and its legend are given that grade or blame for each run. The blame for a mistake that
   you try with `t` is only tested.
+- Opening a mistake goes to its first run, or else to its first marker, and opening a loop goes to one
+  of its runs, wherever the cursor was. The cursor goes there too.
 - Adjustment returns every fixed height exactly as it was entered, even one that's suspected.
 - While any listed loop is over its limit, there's a warning for page 5 to show. Working out whether
   a loop is over its limit is only tested.

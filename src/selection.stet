@@ -70,10 +70,21 @@ pub fn App.open_page(edit self, page: Page) {
   if page is :suggest | :blame { @move_selection(0) } else if not keeps_run { @select_at_cursor() }
 }
 
-// Moves the selection down the list, or up if `rows` is negative, and takes the cursor there.
+// Moves the selection down the list, or up if `rows` is negative.
 pub fn App.move_selection(edit self, rows: Int) {
   if @row_count() == 0 { return }
-  @selected = (@selected + rows).clamp(0, @row_count() - 1)
+  @select((@selected + rows).clamp(0, @row_count() - 1))
+}
+
+// Opens a page on this row, wherever the cursor was.
+fn App.go_to(edit self, page: Page, row: Size) {
+  @open_page(page)
+  @select(row)
+}
+
+// Selects a row, and takes the cursor there.
+fn App.select(edit self, row: Size) {
+  @selected = row
   @cursor = match @page {
     :blame if @named_markers().first() is some(marker) => @survey.markers.key_at(marker)
     :runs | :loops | :blame => middle(@survey.runs[@highlighted_runs()[0]].route)
@@ -119,7 +130,10 @@ fn App.run_to_change(edit self) -> Size? {
 }
 
 spec fn App.is_at_run(self, run: Size) -> Bool {
-  @page is :runs and @selected == run and @survey.runs.get(run) is some(opened) and opened.route.has(@cursor)
+  @page is :runs
+    and @selected == run
+    and @survey.runs.get(run) is some(opened)
+    and opened.route.has(@cursor)
 }
 
 // Does the usual thing with the selected row.
@@ -141,13 +155,16 @@ pub fn App.activate(edit self) {
   match @page {
     :runs => @enter_rise()
     :suggest => @accept_suggestion()
-    :blame if not @named_markers().is_empty() => {
-      page: Page = if @highlighted_runs().is_empty() { :heights } else { :runs }
-      @move_selection(0)
-      @open_page(page)
-      @move_selection(0)
+    :loops | :blame if @row_count() == 0 => @open_page(:runs)
+    :loops => {
+      steps = @results.fit.checks.loops[@selected].steps
+      at_cursor = steps.find_where(step => @is_under_cursor(step.run))
+      @go_to(:runs, steps[at_cursor else 0].run)
     }
-    :loops | :blame => @open_page(:runs)
+    :blame => {
+      Finding { markers, runs, .. } = @results.verdict.findings[@selected]
+      if runs.is_empty() { @go_to(:heights, markers[0]) } else { @go_to(:runs, runs[0]) }
+    }
     :heights => {
       @move_selection(0)
       @fix_height()

@@ -22,8 +22,10 @@ const no_break_space = "\u{a0}"
 pub fn any_of(current: Survey, runs: [Size], markers: [Size] = []) -> Text {
   require markers.size + runs.size > 0
 
+  // The first run is always named, since that's where Enter leads.
+  max_markers = if runs.is_empty() { max_named } else { max_named - 1 }
   var names =
-    markers.first_items(max_named).map(marker => "{marker_name(current, marker)}'s known height")
+    markers.first_items(max_markers).map(marker => "{marker_name(current, marker)}'s known height")
   for run in runs.first_items(max_named - names.size) {
     names.push(run_title(current, run).replace(" ", no_break_space))
   }

@@ -13,9 +13,11 @@ test first_runs {
   9 => "#1 A→B, #2 B→C, #3 C→D, #4 D→E, #5 E→F, #6 F→G or 3 others"
 }
 
-test "known heights count toward the six that are named" {
+test "known heights count toward the six that are named, but leave room for the first run" {
+  expect any_of(surveys.path_with_mistake(9), [], [0, 1, 2, 3, 4, 5, 6])
+    .ends_with("E's known height, F's known height or 1 other")
   expect any_of(surveys.path_with_mistake(9), [0], [0, 1, 2, 3, 4, 5, 6])
-    .ends_with("E's known height, F's known height or 2 others")
+    .ends_with("E's known height, #1{no_break_space}A→B or 2 others")
 }
 
 test signed_mm {
