@@ -1,5 +1,6 @@
 import ./driver { Driver }
 import ./sample
+import ./survey { Survey }
 import ./surveys { street }
 
 // A→B is located, the two of B→C are caught, and C→D is unchecked.
@@ -63,6 +64,33 @@ test "Enter adds the selected suggestion, and no other" {
   promised = planner.state.suggestions[row].route
   _ = planner.press("\r")
   expect planner.state.survey.runs == sample.town().runs + [survey.Run { route: promised }]
+}
+
+// A street of 100 m squares. A is fixed at 100, and its run to B, 200 m away, is given 5000 m.
+fn with_long_run() -> Survey {
+  var made = street(2, [], [(0, 1, 1)])
+  made.square_meters = 100
+  made.fix_height(made.markers.key_at(0), 100)
+  made.set_meters(0, 5000)
+  made
+}
+
+test "a suggested repeat has its run's given length, and so the same weight" {
+  var planner = Driver(with_long_run())
+  expect planner.panel_after("2").contains("A→B 5.0 km checks 1")
+  expect planner.panel_after("\r1\t\r1.012\r5").contains("B 101.0060 3.2")
+  _ = planner.press("uu")
+  expect planner.state.survey.value == with_long_run()
+}
+
+test "a suggestion is ranked by its given length, and gets none if its run has none" {
+  // From A, it's two squares west to B and four east to C.
+  var planner = Driver()
+  _ = planner.press("dmhhmLlm\x1bhhhhf100\rrhh\r\x1bg5000\rllrllll\r\x1b")
+  panel = planner.panel_after("2")
+  expect panel.contains("A→C 400 m checks 1 A→B 5.0 km checks 1")
+  expect planner.press("\r").contains("Added #3 A→C")
+  expect planner.state.survey.runs.map(run => run.meters) == [5000, none, none]
 }
 
 test "the list grades the whole plan, in color, before anything is measured" {
