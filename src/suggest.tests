@@ -1,4 +1,7 @@
+import random
+import ./driver { Driver }
 import ./network { Height }
+import ./survey { Distance }
 import ./surveys { street, town }
 import ./wording
 
@@ -68,6 +71,49 @@ fn names_of_best(current: Survey) -> List<Text> {
   best(current, plan_of(current)).map(suggestion => wording.route_name(current, suggestion.route))
 }
 
+// A town with more runs, which repeat others backward or join their ends by another way. About half
+// of all its runs are given a length.
+fn town_with_lengths(seed: u64) -> Survey {
+  var made = town(seed), rng = random.new(~seed)
+  for run in town(seed).runs {
+    via = made.roads.key_at(rng.below(made.roads.size))
+    (out, back) = (grid.route(made.roads, run.start(), via), grid.route(made.roads, via, run.end()))
+    match rng.below(4) {
+      0 => made.add_run(run.route.reversed())
+      1 => made.add_run((out else []) + (back else [])[1..])
+      else => {}
+    }
+  }
+
+  for run in 0..made.runs.size {
+    if rng.below(2) == 0 { made.set_meters(run, 1 + rng.below(3000)) }
+  }
+
+  made
+}
+
+// The given length of the lowest-numbered run on this very route, in either direction.
+fn length_on(current: Survey, route: [Square]) -> Distance? {
+  first = try current.runs.first_where(run => run.route == route or run.route.reversed() == route)
+  first.meters
+}
+
+test "a suggestion is shown and added with the length of the first run on its route" (seed: u64) {
+  current = town_with_lengths(seed)
+  var planner = Driver(current)
+  _ = planner.press("2")
+  for row, Suggestion { route, meters, .. } in copy planner.state.suggestions.value {
+    given = length_on(current, route)
+    expect meters == (given else (100 * (route.size - 1)))
+    expect planner.panel_after("2" + "\t".repeat(row))
+      .contains("Enter adds {wording.route_name(current, route)}, {wording.length(meters)}")
+    _ = planner.press("\r")
+    expect planner.state.survey.runs == current.runs + [survey.Run { route, meters: given }]
+    _ = planner.press("u")
+    expect planner.state.survey.value == current
+  }
+}
+
 // Adds the run to see what it does. Returns the kind of help, the most needed first, and how much
 // of it there is for each meter. Returns none if it doesn't help.
 fn worth(current: Survey, route: [Square]) -> (Int, F64)? {
@@ -82,11 +128,14 @@ fn worth(current: Survey, route: [Square]) -> (Int, F64)? {
 
   amounts = [F64(tied_markers(after) - tied_markers(before)), caught, bits]
   kind = try amounts.find_where(amount => amount > 0.0)
-  (kind, amounts[kind] / F64(route.size - 1))
+  (kind, amounts[kind] / F64(length_on(current, route) else current.route_meters(route)))
 }
 
-test "ties come first and then checks, and each kind goes by its gain for its length" (seed: u64) {
-  current = town(seed)
+test "ties come first and then checks, and each kind goes by its gain for its length" (
+  seed: u64,
+  has_lengths: Bool,
+) {
+  current = if has_lengths { town_with_lengths(seed) } else { town(seed) }
   var worths = List<(Int, F64)>()
   for suggestion in best(current, plan_of(current)) {
     worths.push(worth(current, suggestion.route) else panic("a suggestion doesn't help"))
@@ -94,7 +143,7 @@ test "ties come first and then checks, and each kind goes by its gain for its le
 
   for i in 1..worths.size {
     ((kind, gain), (next_kind, next_gain)) = (worths[i - 1], worths[i])
-    expect kind < next_kind or (kind == next_kind and gain >= next_gain - 1e-9)
+    expect kind < next_kind or (kind == next_kind and gain >= next_gain - 1e-11)
   }
 }
 
@@ -109,7 +158,7 @@ fn expect_repeats_suggested(current: Survey) {
     if lengths.is_empty() and routes.size == 20 and repeat is some((kind, gain)) {
       // The list is full, so the repeat may be left out if it's no better than the last one.
       (last_kind, last_gain) = worth(current, routes[19]) else panic("a suggestion doesn't help")
-      expect last_kind < kind or (last_kind == kind and last_gain >= gain - 1e-9)
+      expect last_kind < kind or (last_kind == kind and last_gain >= gain - 1e-11)
     } else {
       expect lengths == if repeat is none { List<Int>() } else { [run.route.size] }
     }
