@@ -76,6 +76,10 @@
 - Up to 20 runs are suggested, each a repeat or a run to one of a marker's six nearest neighbors by
   road. Those that tie markers to a known height come first, then those that check unchecked runs,
   and then the rest. Within each kind, they're ordered by gain for their length.
+- Two markers are suggested at most once, by the route that's shortest on the map, whatever lengths
+  their runs are given. A suggestion that follows a run's whole route, in either direction, takes the
+  given length of the lowest-numbered run on that route, or none if that has none. It's shown and
+  ranked by that length, and one `u` undoes adding it. A run that's drawn by hand takes no length.
 - Undo goes back 100 changes, and a stroke of road counts as one.
 - A failed save is tried again until it works. If the survey still can't be saved at the end, it's
   printed as JSON, and the program exits with 1.

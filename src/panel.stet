@@ -129,7 +129,7 @@ const suggestion_columns: List<ui.TableColumn> = [
 ]
 
 fn suggestion_cell(state: App, row: Size, column: Size) {
-  Suggestion { route, meters, gain } = state.suggestions[row]
+  Suggestion { route, meters, gain, .. } = state.suggestions[row]
   match column {
     0 => ui.label(wording.route_name(state.survey.value, route))
     1 => ui.label(wording.length(meters), align: :right)
@@ -141,7 +141,7 @@ fn suggestion_cell(state: App, row: Size, column: Size) {
 }
 
 fn suggestion_details(state: App, row: Size) {
-  Suggestion { route, meters, gain } = state.suggestions[row]
+  Suggestion { route, meters, gain, .. } = state.suggestions[row]
   name = wording.route_name(state.survey.value, route)
   ui.label("Enter adds {name}, {wording.length(meters)}", style: Style { bold: true })
   if gain.tied > 0 {

@@ -51,8 +51,13 @@ fn App.refresh_suggestions(edit self) {
 }
 
 fn App.accept_suggestion(edit self) {
-  route = copy (@selected_suggestion() else return).route
-  if not @change(draft => draft.add_run(route)) { return }
+  Suggestion { route, given_meters, .. } = copy (@selected_suggestion() else return)
+  is_added = @change(draft => {
+    draft.add_run(route)
+    draft.set_meters(draft.runs.size - 1, given_meters)
+  })
+
+  if not is_added { return }
   @say("Added {wording.run_title(@survey.value, @survey.runs.size - 1)}.")
   @selected = 0
   @move_selection(0)

@@ -6,7 +6,7 @@
 import ./checks { Checks }
 import ./grid { Square }
 import ./network { ground }
-import ./survey { Survey }
+import ./survey { Distance, Run, Survey }
 
 // How many of a marker's neighbors along the roads are tried.
 const neighbors_tried = 6
@@ -22,7 +22,8 @@ pub data Gain {
   bits: F64 = 0.0,     // how much less doubt there is about the guilty run, over all of them
 }
 
-pub data Suggestion { route: List<Square>, meters: Int, gain: Gain }
+// `meters` is the length that the run would have: `given_meters`, or else its length on the map.
+pub data Suggestion { route: List<Square>, given_meters: Distance?, meters: Int, gain: Gain }
 
 // A height that's missing matters most, and then one that's unchecked. Among runs that help in the
 // same way, the best does the most for its length.
@@ -44,10 +45,15 @@ pub fn best(current: Survey, plan: Checks) -> List<Suggestion> {
   for root in plan.forest.roots { part_sizes.increment(root) }
 
   var found = List<Suggestion>()
-  for (from, to), route in candidates(current) {
+  for (from, to), run in candidates(current) {
     gain = gain_of(plan, part_sizes, plan.net.node(from), plan.net.node(to))
     if gain.tied + gain.caught + gain.narrowed == 0 { continue }
-    found.push(Suggestion { route, meters: current.route_meters(route), gain })
+    found.push(Suggestion {
+      route: run.route,
+      given_meters: run.meters,
+      meters: current.run_meters(run),
+      gain,
+    })
   }
 
   found.sort_by(suggestion => suggestion.rank())
@@ -55,25 +61,26 @@ pub fn best(current: Survey, plan: Checks) -> List<Suggestion> {
   found
 }
 
-// Returns the shortest known route for each pair of markers that are neighbors or share a run.
-fn candidates(current: Survey) -> Map<(Size, Size), List<Square>> {
-  var routes = current.runs.map(run => run.route)
+// Returns a run by the shortest known route for each pair of markers that are neighbors or share a
+// run. Where runs already take that route, it's the lowest-numbered of them.
+fn candidates(current: Survey) -> Map<(Size, Size), Run> {
+  var runs = copy current.runs
   for square, _ in current.markers {
-    routes.append(
-      grid.routes_to_nearest(
-        current.roads,
-        square,
-        neighbors_tried,
-        other => other != square and current.markers.has(other),
-      )
+    routes = grid.routes_to_nearest(
+      current.roads,
+      square,
+      neighbors_tried,
+      other => other != square and current.markers.has(other),
     )
+    for route in take routes { runs.push(Run { route }) }
   }
 
-  routes.sort_by(route => route.size)
-  var by_pair = Map<(Size, Size), List<Square>>()
-  for route in take routes {
-    (a, b) = (current.marker_number(route[0]), current.marker_number(route[route.size - 1]))
-    _ = by_pair.get_or_insert((min(a, b), max(a, b)), route)
+  // The sort is stable, so a run that's there comes before any later one on its route.
+  runs.sort_by(run => run.route.size)
+  var by_pair = Map<(Size, Size), Run>()
+  for run in take runs {
+    (a, b) = (current.marker_number(run.start()), current.marker_number(run.end()))
+    _ = by_pair.get_or_insert((min(a, b), max(a, b)), run)
   }
 
   by_pair

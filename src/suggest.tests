@@ -21,7 +21,7 @@ test "every suggestion does just what it promises" (seed: u64) {
   current = town(seed)
   before = plan_of(current)
   runs = List.filled_by(current.runs.size, run => run)
-  for Suggestion { route, meters, gain } in best(current, before) {
+  for Suggestion { route, meters, gain, .. } in best(current, before) {
     var extended = copy current
     extended.add_run(route)
     after = plan_of(extended)
