@@ -1,4 +1,5 @@
 import ./driver { Driver }
+import ./grid { Square }
 import ./sample
 import ./survey { Survey }
 import ./surveys { street }
@@ -91,6 +92,38 @@ test "a suggestion is ranked by its given length, and gets none if its run has n
   expect panel.contains("A→C 400 m checks 1 A→B 5.0 km checks 1")
   expect planner.press("\r").contains("Added #3 A→C")
   expect planner.state.survey.runs.map(run => run.meters) == [5000, none, none]
+}
+
+// Two villages of seven markers on side roads, 3 km apart. Only A1 is fixed. In each, a run joins
+// each marker to the next, or else to all of the others.
+fn two_villages(joins_all: Bool) -> Survey {
+  var made = Survey()
+  for x in 0..=52 { made.add_road(Square { x, y: 0 }) }
+  for (village, west) in [("A", 0), ("B", 40)] {
+    squares = List.filled_by(7, i => Square { x: west + 2 * i, y: 1 })
+    for i, square in squares {
+      made.add_road(square)
+      made.add_marker(square, "{village}{i + 1}")
+      for earlier in squares[..i].last_items(if joins_all { 6 } else { 1 }) {
+        made.add_run(grid.route(made.roads, earlier, square) else [])
+      }
+    }
+  }
+
+  made.fix_height(made.markers.key_at(0), 100)
+  made
+}
+
+test "a distant village is offered a tie, so long as a road leads there" {
+  joins_all = each(false, true)
+  var current = two_villages(joins_all), planner = Driver(current)
+  expect planner.panel_after("2").starts_with("Add Length Gain A7→B1 3.0 km ties 7")
+  if joins_all { expect planner.state.row_count() == 1 }
+
+  current.remove_road(Square { x: 25, y: 0 })
+  planner = Driver(current)
+  _ = planner.press("2")
+  expect planner.state.suggestions.all(suggestion => suggestion.gain.tied == 0)
 }
 
 test "the list grades the whole plan, in color, before anything is measured" {
