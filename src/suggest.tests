@@ -1,6 +1,7 @@
 import random
 import ./driver { Driver }
 import ./network { Height }
+import ./networks
 import ./survey { Distance }
 import ./surveys { street, town }
 import ./wording
@@ -48,6 +49,78 @@ test "taking the best suggestion again and again ties every marker and locates e
   plan = plan_of(current)
   expect (every run in 0..current.runs.size { plan.grade(run) is :located })
     and tied_markers(plan) == current.markers.size
+}
+
+// Villages of up to nine markers, on side roads of one long road that may have a gap. Some have a
+// known height, and most markers have a run to the one before.
+fn villages(seed: u64) -> Survey {
+  var rng = random.new(seed), made = Survey(), x = 0
+  for _ in 0..2 + rng.below(3) {
+    (is_fixed, west) = (rng.below(3) == 0, x)
+    var previous: Square? = none
+    for i in 0..9 - rng.below(4) {
+      square = Square { x, y: 1 + rng.below(3) }
+      for y in 0..=square.y { made.add_road(Square { x, y }) }
+      made.add_road(Square { x: x + 1, y: 0 })
+      made.add_marker(square, made.unused_name())
+      if is_fixed and i == 2 { made.fix_height(square, 0) }
+      if previous is some(from) and rng.below(20) > 0 {
+        made.add_run(grid.route(made.roads, from, square) else [])
+      }
+
+      (previous, x) = (square, x + 2)
+    }
+
+    if rng.below(6) == 0 { x += 1 }
+    while x < west + 40 + rng.below(10) {
+      made.add_road(Square { x, y: 0 })
+      x += 1
+    }
+  }
+
+  made
+}
+
+// The squares in the shortest way by road from a tied marker to an untied one, by trying each pair.
+fn shortest_tie(current: Survey) -> Int? {
+  parts = networks.parts(current.planned_network(), [])
+  var sizes = List<Int>()
+  for a, from in current.markers.keys() {
+    for b, to in current.markers.keys() {
+      if parts[a] < 0 <= parts[b] and grid.route(current.roads, from, to) is some(route) {
+        sizes.push(route.size)
+      }
+    }
+  }
+
+  sizes.min()
+}
+
+test "while a road joins a tied marker to an untied one, a tie is offered, and no pair twice" (
+  seed: u64,
+) {
+  var current = villages(seed)
+  loop {
+    suggestions = best(current, plan_of(current))
+    ends = suggestions.map(
+      found => [found.route[0], found.route[found.route.size - 1]]
+        .map(square => current.marker_number(square))
+        .sorted()
+    )
+    expect suggestions.size <= 20 and Set.of(ends).size == ends.size
+
+    ties = suggestions.filter(suggestion => suggestion.gain.tied > 0)
+    shortest = shortest_tie(current) else {
+      expect ties.is_empty()
+      return
+    }
+
+    // Only better ties can keep the shortest out of the list.
+    expect ties.size == 20 or ties.any(tie => tie.route.size == shortest)
+    tied = tied_markers(plan_of(current))
+    current.add_run(suggestions[0].route)
+    expect tied < tied_markers(plan_of(current)) == tied + suggestions[0].gain.tied
+  }
 }
 
 test "closing a short gap comes before repeating a run" {
