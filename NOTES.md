@@ -30,6 +30,8 @@
 16. A change that I've seen is saved within half a second, or I'm told that the save failed, whatever
     I press next and however long that takes.
 17. Enter on a mistake never takes me to something that it doesn't name.
+18. While a road joins a tied marker to an untied one, page 2 offers a run that ties something. A
+    marker is tied if it's fixed, or planned runs join it to one that is.
 
 ## Other rules
 - The planner draws the map, on a grid of squares.
@@ -73,9 +75,11 @@
   as when two of four repeats disagree with the other two. Sizes are the same if chance explains
   their difference.
 - At most 10 mistakes are listed, and the page says if there are more.
-- Up to 20 runs are suggested, each a repeat or a run to one of a marker's six nearest neighbors by
-  road. Those that tie markers to a known height come first, then those that check unchecked runs,
-  and then the rest. Within each kind, they're ordered by gain for their length.
+- Up to 20 runs are suggested. Each is a repeat, a run to one of a marker's six nearest neighbors by
+  road, or the one shortest way by road from any tied marker to any untied one, however long. Among
+  equally short ways, that may be any. Those that tie markers to a known height come first, then
+  those that check unchecked runs, and then the rest. Within each kind, they're ordered by gain for
+  their length.
 - Two markers are suggested at most once, by the route that's shortest on the map, whatever lengths
   their runs are given. A suggestion that follows a run's whole route, in either direction, takes the
   given length of the lowest-numbered run on that route, or none if that has none. It's shown and

@@ -18,6 +18,8 @@ Move with the arrows or `hjkl`. Press `?` for all of the keys, `u` to undo and `
    height (▲). `r` starts a run at a marker, and Enter ends it at another.
 2. **Plan.** Page `1` grades each run. Select one with Tab, and press `t` to try a mistake in it.
    Page `2` suggests short runs to add, and Enter adds one. A repeat takes its run's given length.
+   If markers aren't tied to a known height yet, it also considers the shortest way to one of them,
+   however long.
 3. **Measure.** On page `1`, press Enter and type a run's rise. For A→B that's B's height minus A's,
    in meters. Or press `b` to read a whole field book.
 4. **Read the results.** Page `3` has the loops, `4` the blame and `5` the heights. These are
@@ -181,7 +183,7 @@ program never crashes.
   it's tried on examples.
 - That suspecting a known height changes no adjusted height, and no tried mistake's result.
 - That each suggestion does what it says, by adding it, what length it takes, and which are listed in
-  what order.
+  what order. That a tie is offered whenever a road allows one.
 - The color of every road on every page, against a model, what each page says, and that the legend
   is whole.
 - Which run a book's measurement goes to, and with what length, against a model of the three rules.

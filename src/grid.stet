@@ -27,20 +27,21 @@ pub fn Square.direction_to(self, other: Square) -> Direction? {
 
 // Returns the squares of a shortest way along the roads, including both ends.
 pub fn route(roads: Set<Square>, from: Square, to: Square) -> List<Square>? {
-  routes_to_nearest(roads, from, 1, square => square == to).first()
+  routes_to_nearest(roads, [from], 1, square => square == to).first()
 }
 
-// Returns shortest routes to at most `count` goals, nearest first. No route passes through a goal.
+// Returns shortest routes from any of the starts to at most `count` goals, nearest first. No route
+// passes through a goal.
 pub fn routes_to_nearest(
   roads: Set<Square>,
-  from: Square,
+  starts: [Square],
   count: Size,
   is_goal: fn(Square) -> Bool,
 ) -> List<List<Square>> {
-  var came_from = Map.of_pairs([(from, from)])
+  var came_from = Map.of(starts, start => (start, start))
   var queue = Deque<Square>()
   var routes = List<List<Square>>()
-  queue.push_back(from)
+  for start in starts { queue.push_back(start) }
   while routes.size < count and queue.pop_front() is some(square) {
     if is_goal(square) {
       routes.push(route_to(square, came_from))
@@ -58,7 +59,7 @@ pub fn routes_to_nearest(
   routes
 }
 
-// The start of the search is the square that came from itself.
+// A start of the search is a square that came from itself.
 fn route_to(end: Square, came_from: Map<Square, Square>) -> List<Square> {
   var squares: List<Square> = [end], square = end
   while came_from[square] != square {

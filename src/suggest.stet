@@ -45,7 +45,7 @@ pub fn best(current: Survey, plan: Checks) -> List<Suggestion> {
   for root in plan.forest.roots { part_sizes.increment(root) }
 
   var found = List<Suggestion>()
-  for (from, to), run in candidates(current) {
+  for (from, to), run in candidates(current, plan) {
     gain = gain_of(plan, part_sizes, plan.net.node(from), plan.net.node(to))
     if gain.tied + gain.caught + gain.narrowed == 0 { continue }
     found.push(Suggestion {
@@ -61,19 +61,21 @@ pub fn best(current: Survey, plan: Checks) -> List<Suggestion> {
   found
 }
 
-// Returns a run by the shortest known route for each pair of markers that are neighbors or share a
-// run. Where runs already take that route, it's the lowest-numbered of them.
-fn candidates(current: Survey) -> Map<(Size, Size), Run> {
+// Returns a run by the shortest known route for each pair of markers that are neighbors, share a
+// run or make the shortest tie. Where runs already take that route, it's the lowest-numbered one.
+fn candidates(current: Survey, plan: Checks) -> Map<(Size, Size), Run> {
   var runs = copy current.runs
   for square, _ in current.markers {
     routes = grid.routes_to_nearest(
       current.roads,
-      square,
+      [square],
       neighbors_tried,
       other => other != square and current.markers.has(other),
     )
     for route in take routes { runs.push(Run { route }) }
   }
+
+  if shortest_tie(current, plan) is some(route) { runs.push(Run { route }) }
 
   // The sort is stable, so a run that's there comes before any later one on its route.
   runs.sort_by(run => run.route.size)
@@ -84,6 +86,20 @@ fn candidates(current: Survey) -> Map<(Size, Size), Run> {
   }
 
   by_pair
+}
+
+// Returns the shortest way by road from any marker that's tied to a known height to any that isn't.
+fn shortest_tie(current: Survey, plan: Checks) -> List<Square>? {
+  var tied = List<Square>(), untied = Set<Square>()
+  for marker, square in current.markers.keys() {
+    if plan.forest.roots[plan.net.node(marker)] == ground {
+      tied.push(square)
+    } else {
+      untied.add(square)
+    }
+  }
+
+  grid.routes_to_nearest(current.roads, tied, 1, square => untied.has(square)).first()
 }
 
 fn gain_of(plan: Checks, part_sizes: Map<Size, Int>, from: Size, to: Size) -> Gain {

@@ -82,7 +82,7 @@ fn villages(seed: u64) -> Survey {
 }
 
 // The squares in the shortest way by road from a tied marker to an untied one, by trying each pair.
-fn shortest_tie(current: Survey) -> Int? {
+fn shortest_tie_size(current: Survey) -> Int? {
   parts = networks.parts(current.planned_network(), [])
   var sizes = List<Int>()
   for a, from in current.markers.keys() {
@@ -110,7 +110,7 @@ test "while a road joins a tied marker to an untied one, a tie is offered, and n
     expect suggestions.size <= 20 and Set.of(ends).size == ends.size
 
     ties = suggestions.filter(suggestion => suggestion.gain.tied > 0)
-    shortest = shortest_tie(current) else {
+    shortest = shortest_tie_size(current) else {
       expect ties.is_empty()
       return
     }
