@@ -1,0 +1,62 @@
+// How much room the details below the list get.
+import ./driver { Driver }
+import ./network { Height }
+import ./survey { Survey }
+import ./surveys { street }
+
+const sizes: List<(Int, Int)> = [(80, 24), (200, 60)]
+
+// Returns the rows of the panel that are above its line, and those that are below it.
+fn Driver.list_and_details(edit self) -> (List<Text>, List<Text>) {
+  rows = @press("")
+    .lines()
+    .filter(line => line.contains("│"))
+    .map(line => copy (line.split_text("│").last() else "").trim_end())
+  line = rows.find_where(row => row.starts_with("──")) else return (rows, [])
+  (rows[..line], rows[line + 1..])
+}
+
+fn Driver.details_after(edit self, keys: Str, joiner: Str = " ") -> Text {
+  _ = @press(keys)
+  @list_and_details().1.join(joiner)
+}
+
+fn with_names(take current: Survey, names: [Text]) -> Survey {
+  for i, square in current.markers.keys() { current.rename_marker(square, names[i]) }
+  current
+}
+
+test "all six suspects are named, though the names are long" {
+  names: List<Text> = [
+    "BM 7, church steps",
+    "Mill bridge",
+    "School gate",
+    "Post office",
+    "BM 12, railway station",
+  ]
+  heights: List<Height?> = [100, none, none, none, 104.05]
+  var current = surveys.leveled(heights, List.filled_by(4, run => (run, run + 1, 1)))
+  for run in 0..4 { current.set_meters(run, 200) }
+
+  var planner = Driver(with_names(current, names), each(sizes))
+  details = planner.details_after("4")
+  expect not details.contains("…")
+  for marker in [0, 4] { expect details.contains("{names[marker]}'s known height") }
+  for run in 0..4 {
+    expect details.contains("#{run + 1} {names[run]}→{names[run + 1]}")
+  }
+}
+
+test "a long loop's verdict is whole, and so are its markers and runs if there's room" {
+  names = List.filled_by(40, i => "BM{101 + i}")
+  ring = with_names(street(40, [0], List.filled_by(40, run => (run, (run + 1) % 40, 0))), names)
+  size = each(sizes)
+  var planner = Driver(ring, size)
+  details = planner.details_after("3")
+  expect details.contains("It's off by 0.0 mm, which chance explains.")
+  if size == (80, 24) { return }
+
+  expect not details.contains("…")
+  for run in 1..=40 { expect details.words().has("#{run}") }
+  for name in names { expect planner.details_after("", joiner: "").contains(name) }
+}
