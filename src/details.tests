@@ -1,4 +1,6 @@
 // How much room the details below the list get.
+import random
+import extra/term_ui as ui
 import ./driver { Driver }
 import ./network { Height }
 import ./survey { Survey }
@@ -59,4 +61,53 @@ test "a long loop's verdict is whole, and so are its markers and runs if there's
   expect not details.contains("…")
   for run in 1..=40 { expect details.words().has("#{run}") }
   for name in names { expect planner.details_after("", joiner: "").contains(name) }
+}
+
+// A measured town with some mistakes, whose markers' names are of any length up to about 150.
+fn wordy_town(seed: u64) -> Survey {
+  var made = surveys.town(seed), rng = random.new(~seed)
+  for run in 0..made.runs.size {
+    made.set_rise(run, if rng.below(5) == 0 { 0.3 } else { 0 })
+  }
+
+  longest = 1 + rng.below(30)
+  with_names(
+    made,
+    List.filled_by(
+      made.markers.size,
+      i => "M{i}" + (rng.choice([" mill", "山の上"]) else "").repeat(rng.below(longest)),
+    ),
+  )
+}
+
+test "details are whole unless the list is down to three rows, and are only cut at their end" (
+  seed: u64,
+  tabs: u8,
+  extra_rows: u8,
+) {
+  (current, rows) = (wordy_town(seed), 14 + extra_rows % 20)
+  var planner = Driver(current, (80, rows)), roomy = Driver(current, (80, 120))
+  for page in ["1", "1t\r", "2", "3", "4", "5"] {
+    keys = page[..1] + "\t".repeat(tabs % 12) + page[1..]
+    whole = roomy.details_after(keys, joiner: "\n").trim_end().lines()
+    expect whole.all(row => not row.contains("…"))
+
+    shown = planner.details_after(keys, joiner: "\n").trim_end().lines()
+    if planner.state.row_count() == 0 { continue }
+    (list, _) = planner.list_and_details()
+    expect list.size >= 4 and planner.has_selection_in_view()
+    if shown == whole { continue }
+
+    last = shown.size - 1
+    expect list.size == 4 and list.size + 1 + shown.size == rows - 4 and whole.size > shown.size
+    expect shown[..last] == whole[..last] and shown[last].ends_with("…")
+    expect whole[last].starts_with(shown[last].trim_suffix("…").trim_end())
+  }
+}
+
+// Below the title, only the selected row of the list is underlined or reversed at the panel's edge.
+fn Driver.has_selection_in_view(edit self) -> Bool {
+  @frame()
+    .runs()[2..]
+    .any(line => line.last_items(2).any(run => run.style.reverse or run.style.underline))
 }
