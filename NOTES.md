@@ -49,6 +49,10 @@
   On a screen without color, such a run shows only in the list and the legend.
 - The legend's counts and words are whole at 80 columns, for up to 20,000 runs. Where there isn't
   room, it drops its heading and closes up.
+- The details have 8 rows even if they need fewer, or 9 with two warnings on page 5, so long as the
+  list keeps its heading and three rows. The selected row is always in view.
+- On a screen too short for both, rule 10 comes before the list's three rows: while a loop is over its
+  limit, page 5 keeps its first warning whole.
 - Pages 1 and 2 grade the whole plan. The others go by the measured runs alone.
 - A marker has no height unless measured runs connect it to a known one.
 - The loops that are listed are an independent set of small ones. Every other is a combination of them.

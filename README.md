@@ -11,6 +11,10 @@ known heights to blame, and the adjusted heights.
 
 The file is JSON, and is saved as you work. The screen is laid out for 80 by 24 or more.
 
+The details below each page's list take the rows that they need, so long as the list keeps its heading
+and three rows. That leaves them the screen's height less 9 rows, which is 15 on a screen of 24.
+Beyond that they're cut at their end, with "…", and a taller screen shows more.
+
 ## Using it
 Move with the arrows or `hjkl`. Press `?` for all of the keys, `u` to undo and `q` to quit.
 
@@ -185,7 +189,7 @@ program never crashes.
 - That each suggestion does what it says, by adding it, what length it takes, and which are listed in
   what order. That a tie is offered whenever a road allows one.
 - The color of every road on every page, against a model, what each page says, and that the legend
-  is whole.
+  is whole. That the details are only cut when the list is down to three rows.
 - Which run a book's measurement goes to, and with what length, against a model of the three rules.
   That a new route is a shortest one, and that reading a book again changes nothing.
 - That each line of the heights' file says what page 5 does, on random towns. Writing it with a full
@@ -208,4 +212,4 @@ program never crashes.
 | solver, adjustment, blame, rivals | Least squares, and the search for mistakes |
 | suggest, trial | Runs to add, and mistakes to try |
 | app, selection, questions, keys | The state of the interface, and its keys |
-| view, map_view, sketch, looks, panel, results_panel, help, wording | The screen |
+| view, map_view, sketch, looks, panel, results_panel, details, help, wording | The screen |

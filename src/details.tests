@@ -1,6 +1,5 @@
 // How much room the details below the list get.
 import random
-import extra/term_ui as ui
 import ./driver { Driver }
 import ./network { Height }
 import ./survey { Survey }

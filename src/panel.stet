@@ -1,8 +1,8 @@
 // The panel beside the map: a list, and below it the details of the selected row.
 import extra/term_ui as ui
-import extra/tui { Style }
 import ./app { App }
 import ./blame
+import ./details { Details }
 import ./looks { Look }
 import ./results_panel as results
 import ./suggest { Suggestion }
@@ -10,7 +10,11 @@ import ./survey { Survey }
 import ./trial { Trial }
 import ./wording
 
-const detail_rows = 8
+// The details get this many rows even if they need fewer, so that the list seldom changes its size.
+const usual_detail_rows = 8
+
+// The list's heading, three of its rows and the line below it.
+const min_list_rows = 5
 
 const run_columns: List<ui.TableColumn> = [
   ui.TableColumn { title: "Run" },
@@ -28,22 +32,41 @@ pub fn show(state: App) {
   }
 }
 
-fn page(state: App, columns: [ui.TableColumn], cell: fn(App, Size, Size), details: fn(App, Size)) {
+fn page(
+  state: App,
+  columns: [ui.TableColumn],
+  cell: fn(App, Size, Size),
+  describe: fn(edit Details, App, Size),
+) {
   if state.row_count() == 0 { return ui.text(when_empty(state)) }
 
-  // The selection belongs to the App, which takes the list's keys first.
-  _ = ui.table_list(
-    state.page.name,
-    columns,
-    state.row_count(),
-    state.selected,
-    takes_focus: false,
-    (row, column) => cell(state, row, column),
-  )
+  var selected = Details()
+  describe(edit selected, state, state.selected)
+  ui.with_size((width, height) => {
+    // The selection belongs to the App, which takes the list's keys first.
+    _ = ui.table_list(
+      state.page.name,
+      columns,
+      state.row_count(),
+      state.selected,
+      takes_focus: false,
+      (row, column) => cell(state, row, column),
+    )
 
-  ui.separator()
-  extra_rows = if state.page is :heights { results.extra_height_rows(state) } else { 0 }
-  ui.column(height: :fixed(detail_rows + extra_rows), () => details(state, state.selected))
+    ui.separator()
+    selected.show(detail_rows(state, selected, width, height))
+  })
+}
+
+fn detail_rows(state: App, selected: Details, width: Size, height: Size) -> Size {
+  is_heights = state.page is :heights
+  usual = usual_detail_rows + if is_heights { results.extra_height_rows(state) } else { 0 }
+  wanted = max(selected.rows(width), usual)
+
+  // While a loop is over its limit, the heights give way before their first warning does.
+  needs_warning = is_heights and state.results.has_loop_over_limit
+  least = if needs_warning { selected.first_paragraph_rows(width) } else { 0 }
+  max(min(wanted, height - min_list_rows), least)
 }
 
 fn when_empty(state: App) -> Text {
@@ -76,32 +99,36 @@ fn run_cell(state: App, run: Size, column: Size) {
   }
 }
 
-fn run_details(state: App, run: Size) {
-  if state.trial is some(tried) { return trial_details(state.survey.value, tried) }
-
-  length = wording.length(state.plan.checks.net.links[run].meters)
-  ui.label("{wording.run_title(state.survey.value, run)}, {length}", style: Style { bold: true })
-  if state.results.verdict.blames(run) {
-    ui.label("Blamed for a mistake.", style: Look.blamed.style())
-  } else if state.survey.runs[run].rise is not none {
-    ui.label("Adjusted by {wording.signed_mm(state.results.fit.adjusted.corrections_mm[run])} mm.")
+fn run_details(edit details: Details, state: App, run: Size) {
+  if state.trial is some(tried) {
+    return trial_details(edit details, state.survey.value, tried)
   }
 
-  ui.text(grade_meaning(state, run))
+  length = wording.length(state.plan.checks.net.links[run].meters)
+  details.add_heading("{wording.run_title(state.survey.value, run)}, {length}")
+  if state.results.verdict.blames(run) {
+    details.add("Blamed for a mistake.", style: Look.blamed.style())
+  } else if state.survey.runs[run].rise is not none {
+    details.add(
+      "Adjusted by {wording.signed_mm(state.results.fit.adjusted.corrections_mm[run])} mm."
+    )
+  }
+
+  details.add(grade_meaning(state, run))
 }
 
-fn trial_details(current: Survey, tried: Trial) {
+fn trial_details(edit details: Details, current: Survey, tried: Trial) {
   title = wording.run_title(current, tried.run)
-  ui.label("If {title} were {tried.mistake_mm} mm off", style: Style { bold: true })
+  details.add_heading("If {title} were {tried.mistake_mm} mm off")
   match tried.blamed {
     [] => {
-      ui.text("It would slip through.", style: Look.unchecked.style())
+      details.add("It would slip through.", style: Look.unchecked.style())
       if tried.harm_mm > 0.0 {
-        ui.text("Heights would be wrong by up to {tried.harm_mm} mm.")
+        details.add("Heights would be wrong by up to {tried.harm_mm} mm.")
       }
     }
-    [_] => ui.text("It would be caught, and traced to this run.", style: Look.located.style())
-    else => ui.text(
+    [_] => details.add("It would be caught, and traced to this run.", style: Look.located.style())
+    else => details.add(
       "It would be caught, and blamed on {wording.any_of(current, tried.blamed)}.",
       style: Look.caught.style(),
     )
@@ -140,18 +167,23 @@ fn suggestion_cell(state: App, row: Size, column: Size) {
   }
 }
 
-fn suggestion_details(state: App, row: Size) {
+fn suggestion_details(edit details: Details, state: App, row: Size) {
   Suggestion { route, meters, gain, .. } = state.suggestions[row]
   name = wording.route_name(state.survey.value, route)
-  ui.label("Enter adds {name}, {wording.length(meters)}", style: Style { bold: true })
+  details.add_heading("Enter adds {name}, {wording.length(meters)}")
   if gain.tied > 0 {
-    ui.text("It ties {gain.tied.with_noun("marker", "markers")} to a known height.")
+    details.add("It ties {gain.tied.with_noun("marker", "markers")} to a known height.")
   }
 
   if gain.caught > 0 {
-    ui.text("It checks {gain.caught.with_noun("unchecked run", "unchecked runs")}.")
+    details.add("It checks {gain.caught.with_noun("unchecked run", "unchecked runs")}.")
   }
 
-  if gain.narrowed > 0 { ui.text("It narrows the blame among {gain.narrowed} runs.") }
-  if gain.located > 0 { ui.text("It locates mistakes in {gain.located} of them.") }
+  if gain.narrowed > 0 {
+    details.add("It narrows the blame among {gain.narrowed} runs.")
+  }
+
+  if gain.located > 0 {
+    details.add("It locates mistakes in {gain.located} of them.")
+  }
 }

@@ -3,6 +3,7 @@ import extra/term_ui as ui
 import extra/tui { Style }
 import ./app { App }
 import ./blame { Closure, Finding, Results }
+import ./details { Details }
 import ./heights
 import ./looks { Look }
 import ./loops { Loop }
@@ -42,17 +43,17 @@ pub fn loop_cell(state: App, row: Size, column: Size) {
   ui.label("{flag}{wording.signed_mm(closure.mismatch_mm)}", style: style, align: :right)
 }
 
-pub fn loop_details(state: App, row: Size) {
+pub fn loop_details(edit details: Details, state: App, row: Size) {
   net = state.results.fit.checks.net
   around = state.results.fit.checks.loops[row]
   closure = Closure.of(net, around, state.results.accuracy)
   (start, end) = around.end_markers(net)
   kind = if start == end { "Loop" } else { "Path between known heights" }
   judgment = if closure.is_over() { "more than chance explains" } else { "which chance explains" }
-  ui.label("{kind}, {wording.length(around.meters(net))}", style: Style { bold: true })
-  ui.text("It's off by {wording.signed_mm(closure.mismatch_mm)} mm, {judgment}.")
-  ui.text(loop_name(state.survey.value, net, around))
-  ui.text("Runs " + around.steps.map(step => "#{step.run + 1}").join(" "))
+  details.add_heading("{kind}, {wording.length(around.meters(net))}")
+  details.add("It's off by {wording.signed_mm(closure.mismatch_mm)} mm, {judgment}.")
+  details.add(loop_name(state.survey.value, net, around))
+  details.add("Runs " + around.steps.map(step => "#{step.run + 1}").join(" "))
 }
 
 pub const finding_columns: List<ui.TableColumn> = [
@@ -70,18 +71,18 @@ pub fn finding_cell(state: App, row: Size, column: Size) {
   }
 }
 
-pub fn finding_details(state: App, row: Size) {
+pub fn finding_details(edit details: Details, state: App, row: Size) {
   verdict = state.results.verdict
   if verdict.has_more {
-    ui.text(
+    details.add(
       "There are more than these {verdict.findings.size} mistakes.",
       style: Look.blamed.style(),
     )
   }
 
-  ui.text(explanation(state.survey.value, verdict.findings[row]))
+  details.add(explanation(state.survey.value, verdict.findings[row]))
   if verdict.findings.size > 1 {
-    ui.text("With several mistakes, each is less sure.", style: Style { dim: true })
+    details.add("With several mistakes, each is less sure.", style: Style { dim: true })
   }
 }
 
@@ -138,30 +139,30 @@ pub fn height_cell(state: App, marker: Size, column: Size) {
   }
 }
 
-// Two warnings take one more row than the details have to spare.
+// Two warnings take one more row than the details usually have to spare.
 pub fn extra_height_rows(state: App) -> Size {
   if heights.warnings(state.results.value).size > 1 { 1 } else { 0 }
 }
 
-pub fn height_details(state: App, marker: Size) {
+pub fn height_details(edit details: Details, state: App, marker: Size) {
   for warning in heights.warnings(state.results.value) {
-    ui.text(warning.text, style: Look.blamed.style())
+    details.add(warning.text, style: Look.blamed.style())
   }
 
   fit = state.results.fit
-  ui.label(wording.marker_name(state.survey.value, marker), style: Style { bold: true })
+  details.add_heading(wording.marker_name(state.survey.value, marker))
   if fit.checks.net.known[marker] is not none {
-    return ui.text("This height is fixed, and adjustment never changes it.")
+    return details.add("This height is fixed, and adjustment never changes it.")
   }
 
   if fit.adjusted.heights[marker] is none {
-    return ui.text("No measured runs lead here from a known height.")
+    return details.add("No measured runs lead here from a known height.")
   }
 
-  ui.text("Adjusted, with one standard error.")
+  details.add("Adjusted, with one standard error.")
   steps = fit.checks.forest.steps_to(fit.checks.net, fit.checks.net.node(marker))
   if steps.first_where(step => fit.checks.grade(step.run) is :unchecked) is some(step) {
     title = wording.run_title(state.survey.value, step.run)
-    ui.text("It rests on {title}, which is unchecked.", style: Look.unchecked.style())
+    details.add("It rests on {title}, which is unchecked.", style: Look.unchecked.style())
   }
 }
