@@ -1,11 +1,7 @@
 # Notes
 
 ## Open questions
-- Should `w` be able to replace any file? The ticket has new heights replace old ones, and rule 7
-  keeps a file that can't be read or that someone else has changed. So for now it replaces only a
-  file of heights, and anything else has to be deleted or moved first. Nothing about that file is
-  remembered between sessions, so an edit that leaves it a file of heights, such as a changed digit,
-  is noticed only in the session that wrote it.
+None.
 
 ## Rules that must always hold
 1. A run that belongs to no loop, and to no path between known heights, is marked unchecked. No
@@ -16,7 +12,8 @@
 5. A suggested run does what it promises.
 6. Every run follows roads from one marker to another.
 7. My work isn't lost: a file that can't be read, or that someone else has changed, is never
-   overwritten, and I'm told when a save fails.
+   overwritten, and I'm told when a save fails. This doesn't cover edits, made while the program is
+   closed, that leave a file of heights.
 8. When one known height is the only mistake, and is well over its limit, it's named, together with
    every known height and run that can't be told from it.
 9. Suspecting a known height never changes it, or any adjusted height.

@@ -120,6 +120,10 @@ folder is made. So that a slip can't cost you work, it won't write over the surv
 any other file that has more than heights, nor over heights that someone has changed since this
 session wrote them. The prompt then stays open, for another path.
 
+**`w` replaces any other file of heights without asking.** That includes one that you edited while
+the program was closed, if it's still a file of heights, so those edits are lost. It includes another
+survey's heights too. To keep either, write to another path.
+
 ## Large surveys
 These times are for square grids whose rises have ordinary random errors of the stated accuracy, and
 no mistake at all. The screen waits while it works, but saving goes on.
