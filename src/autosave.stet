@@ -8,8 +8,8 @@ import ./survey { Survey }
 import ./survey_file { SurveyFile }
 import ./view
 
-// Changes that come this close together are saved together. This leaves time to finish one write
-// and make another, so that a change is on the disk within half a second.
+// A change waits this long, so that those that follow are saved with it. That leaves time to write,
+// so that it's on the disk within half a second. A failed save waits as long to be tried again.
 const save_delay = 200ms
 
 const desk_changed = tasks.Notify.new()
@@ -25,6 +25,7 @@ pub locked port Desk = Handover {
   end_save,
   close,
   is_saved,
+  time_to_save,
   is_closed,
   problem,
 }
@@ -35,6 +36,7 @@ pub type Handover {
   offered_revision: Int?,  // the App's revision that was last offered, or that the file began with
   palette: ColorSupport,
   unsaved: Frozen<Survey>? = none,
+  due: MonotonicTime,     // when `unsaved` is to be saved
   failure: Text? = none,  // why the last save failed
   is_view_running: Bool = false,
   is_title_overdrawn: Bool = false,
@@ -46,15 +48,17 @@ pub fn Handover.new(
   saved_revision: Int?,
   palette: ColorSupport,
 ) -> Handover {
-  Handover { file, offered_revision: saved_revision, palette }
+  Handover { file, offered_revision: saved_revision, palette, due: Clock.monotonic() }
 }
 
 fn Handover.is_saved(self) -> Bool { @unsaved is none }
+fn Handover.time_to_save(self) -> Duration { max(@due - Clock.monotonic(), 0ms) }
 fn Handover.is_closed(self) -> Bool { @has_view_ended }
 fn Handover.problem(self) -> Text? { @failure }
 
 fn Handover.offer(edit self, take current: Frozen<Survey>, revision: Int) {
   if @offered_revision == revision { return }
+  if @unsaved is none { @due = Clock.monotonic() + save_delay }
   (@offered_revision, @unsaved) = (revision, current)
   desk_changed.wake_all()
 }
@@ -82,6 +86,7 @@ fn Handover.end_save(edit self, take save: Save, take failure: Text?) {
 
   if failure is some(problem) {
     if @unsaved is none { @unsaved = save.survey }
+    @due = Clock.monotonic() + save_delay
 
     // The view may be busy for minutes. While it runs, nothing else draws or leaves the screen.
     if @is_view_running {
@@ -127,7 +132,7 @@ fn try_to_save() {
 
 fn keep_saving() {
   while desk_changed.wait_until(() => not Desk.is_saved() or Desk.is_closed()) {
-    if desk_changed.wait_until(save_delay, () => Desk.is_closed()) { return }
+    if desk_changed.wait_until(Desk.time_to_save(), () => Desk.is_closed()) { return }
     try_to_save()
   }
 }

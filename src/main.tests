@@ -139,6 +139,19 @@ test "a signal during a slow key doesn't stop the save" with scenarios {
   })
 }
 
+test "a change that's made during a slow save is still saved within half a second" with scenarios {
+  scenarios.run(main, autostart: false, () => {
+    sim.set_max_delay(0ms)
+    process = start()
+    set_disk_fault(:slow(110ms))
+    process.type_text("dm")
+    _ = tasks.sleep(10ms * each(18..=30))
+    process.type_text("Lm")
+    _ = tasks.sleep(500ms)
+    expect saved_markers() == 2
+  })
+}
+
 test "a change that's made during a save is saved too, by Ctrl-Z and the end as well" (
   pauses: [u8; 4],
   is_full: Bool,
