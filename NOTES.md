@@ -1,7 +1,9 @@
 # Notes
 
 ## Open questions
-None.
+- On a screen of 16 rows or fewer, the list's three rows can leave less room than some details had
+  before, though the ticket also has details that fit look as they did. For now the list comes first.
+  It makes no difference at 80 by 24 or more.
 
 ## Rules that must always hold
 1. A run that belongs to no loop, and to no path between known heights, is marked unchecked. No
@@ -47,7 +49,7 @@ None.
 - The legend's counts and words are whole at 80 columns, for up to 20,000 runs. Where there isn't
   room, it drops its heading and closes up.
 - The details have 8 rows even if they need fewer, or 9 with two warnings on page 5, so long as the
-  list keeps its heading and three rows. The selected row is always in view.
+  list keeps its heading and three rows, with the selected one in view.
 - On a screen too short for both, rule 10 comes before the list's three rows: while a loop is over its
   limit, page 5 keeps its first warning whole.
 - Pages 1 and 2 grade the whole plan. The others go by the measured runs alone.

@@ -11,8 +11,8 @@ known heights to blame, and the adjusted heights.
 
 The file is JSON, and is saved as you work. The screen is laid out for 80 by 24 or more.
 
-The details below each page's list take the rows that they need, so long as the list keeps its heading
-and three rows. That leaves them the screen's height less 9 rows, which is 15 on a screen of 24.
+The details below each page's list take the rows that they need, so long as the list keeps its
+heading and three rows. That leaves them the screen's height less 9 rows, or 15 on a screen of 24.
 Beyond that they're cut at their end, with "…", and a taller screen shows more.
 
 ## Using it
@@ -155,8 +155,9 @@ tested.
   which known heights are suspected, and where else several mistakes could be.
 - The map and its legend are given that grade or blame for each run. The blame for a mistake that
   you try with `t` is only tested.
-- Opening a mistake goes to its first run, or else to its first marker, and opening a loop goes to one
-  of its runs, wherever the cursor was. The cursor goes there too.
+- Opening a mistake goes to its first run, or else to its first marker, and opening a loop goes to
+  one of its runs, wherever the cursor was. The cursor goes there too. That the details name what's
+  opened is only tested.
 - Adjustment returns every fixed height exactly as it was entered, even one that's suspected.
 - While any listed loop is over its limit, there's a warning for page 5 to show. Working out whether
   a loop is over its limit is only tested.
