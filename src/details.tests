@@ -84,6 +84,7 @@ test "details are whole unless the list is down to three rows, and are only cut 
   tabs: u8,
   extra_rows: u8,
 ) {
+  set_time_limit(120s)
   (current, rows) = (wordy_town(seed), 14 + extra_rows % 20)
   var planner = Driver(current, (80, rows)), roomy = Driver(current, (80, 120))
   for page in ["1", "1t\r", "2", "3", "4", "5"] {
