@@ -2,6 +2,7 @@
 import random
 import ./driver { Driver }
 import ./network { Height }
+import ./sample
 import ./survey { Survey }
 import ./surveys { street }
 
@@ -25,6 +26,19 @@ fn Driver.details_after(edit self, keys: Str, joiner: Str = " ") -> Text {
 fn with_names(take current: Survey, names: [Text]) -> Survey {
   for i, square in current.markers.keys() { current.rename_marker(square, names[i]) }
   current
+}
+
+// Counts from 1. The title is above the list.
+fn Driver.row_of_line_after(edit self, keys: Str) -> Int {
+  _ = @press(keys)
+  1 + @list_and_details().0.size + 1
+}
+
+test "the details start on the same row of every page, or one higher with two warnings" {
+  var planner = Driver(sample.town())
+  for page in 1..=5 { expect planner.row_of_line_after("{page}") == 13 }
+  expect planner.row_of_line_after("\x1b[5~\r\x15112.58\r") == 12
+  expect planner.details_after("").count("in the adjustment") == 2
 }
 
 test "all six suspects are named, though the names are long" {

@@ -29,6 +29,26 @@ test "Enter opens a run of the selected loop, though the cursor is on another" {
   expect planner.state.page is :runs and [1, 3, 4, 6].has(planner.state.selected + 1)
 }
 
+test "Enter opens the loop's run that's under the cursor, or else its first" {
+  (tabs, selected, opened) = each((5, "#6 D→E, ", "#6 D→E, "), (12, "#13 C→J, ", "#3 A→D, "))
+  var planner = Driver(sample.town())
+  expect planner.panel_after("\t".repeat(tabs)).contains(selected)
+  expect planner.panel_after("3").ends_with("A→D→E→B→A Runs #3 #6 #4 #1")
+  expect planner.panel_after("\r").contains(opened) and planner.state.page is :runs
+}
+
+test "once the cursor has left a mistake, 1 goes by the cursor and Enter by the mistake" {
+  (key, opened) = each(("1", "#3 A→D, "), ("\r", "#4 B→E, "))
+  var planner = Driver(sample.town())
+  expect planner.panel_after("4H" + key).contains(opened) and planner.state.page is :runs
+}
+
+test "with no loop or mistake to open, Enter opens page 1" {
+  var planner = Driver()
+  _ = planner.press(each("3", "4") + "\r")
+  expect planner.state.page is :runs
+}
+
 // A level town whose runs share roads. Some of its rises and known heights are wrong.
 fn town_with_mistakes(seed: u64) -> Survey {
   var made = surveys.town(seed), rng = random.new(~seed)

@@ -45,6 +45,25 @@ test "a loop that hangs from an unchecked run is unchecked, and zero has no sign
     """
 }
 
+test "a height rests on the nearest unchecked run, even across a loop" {
+  var current = street(4, [], [(0, 1, 1), (1, 2, 1), (2, 3, 1), (3, 2, -1)])
+  current.square_meters = 100
+  current.fix_height(current.markers.key_at(0), 100)
+  var planner = Driver(current)
+  _ = planner.press("5")
+  for run in ["#1 A→B", "#2 B→C", "#2 B→C"] {
+    expect planner.panel_after("\t").ends_with("It rests on {run}, which is unchecked.")
+  }
+
+  expect csv_of(current) == header + """
+    A,100.0000,,fixed
+    B,101.0000,0.9,unchecked
+    C,102.0000,1.3,unchecked
+    D,103.0000,1.4,unchecked
+
+    """
+}
+
 test "a suspected known height is still fixed" {
   expect csv_of(leveled([100, 101.05], [(0, 1, 1)]))
     == header + "A,100.0000,,fixed\nB,101.0500,,fixed\n"

@@ -330,6 +330,18 @@ test "the heights can't take the place of a survey that isn't saved yet" with sc
   })
 }
 
+test "nor can they take the sample's place, before its first save or after it" with scenarios {
+  scenarios.run(main, autostart: false, () => {
+    is_saved = each(false, true)
+    if not is_saved { main_host().edit_disk(disk => disk.free_bytes = 0) }
+    process = start_command("--sample town.json", has_terminal: true)
+    _ = tasks.sleep(1s)
+    press(process, "wtown.json\r", "That's where the survey is kept. Type another path.")
+    expect screen(process).contains("Write the heights to: town.json")
+    expect saved_markers() == if is_saved { 12 } else { 0 }
+  })
+}
+
 test "two copies that write to one path at once leave the whole of one's heights" with scenarios {
   scenarios.run(main, autostart: false, () => {
     copies = [start("--sample town.json"), start("empty.json")]

@@ -9,6 +9,25 @@ fn every_grade() -> Driver {
   Driver(street(4, [0, 1], [(0, 1, 0), (1, 2, 0.25), (2, 1, -0.254), (2, 3, none)]))
 }
 
+test "an empty list says what to do next" {
+  roads = "Start with the roads. Press d, and move with the arrow keys."
+  markers = "Press m to place markers on the roads, and f to fix those whose heights are known."
+  (keys, advice) = each(
+    ("1", roads),
+    ("5", roads),
+    (
+      "2",
+      "There's nothing to suggest until roads lead from a fixed marker to others, or a run is drawn.",
+    ),
+    ("dll", markers),
+    ("dmll", markers),
+    ("dmllm", "Press r on a marker, move to another, and press Enter to draw a run."),
+  )
+
+  var planner = Driver()
+  expect planner.panel_after(keys) == advice
+}
+
 test "each run is listed with its own grade and rise" {
   var planner = every_grade()
   expect planner.panel_after("").contains(

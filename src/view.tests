@@ -44,6 +44,23 @@ test "a bad answer keeps the prompt open, and Esc drops it" {
   expect planner.state.survey.markers.values()[0].height is none
 }
 
+test "each prompt says what's wrong with a bad answer" {
+  (keys, problem) = each(
+    ("g\x150", "Type whole meters, from 1 to 40000000."),
+    ("c\x150", "Type millimeters with at most 2 decimals, from 0.01 to 1000."),
+    ("t0.5", "Type whole millimeters, from -100000000 to 100000000."),
+    ("m\x15", "A name has to be printable, and not blank."),
+  )
+
+  var planner = Driver(sample.town())
+  expect planner.press(keys + "\r").contains(problem) and planner.state.prompt is not none
+}
+
+test "a command for a marker says so if there's none at the cursor" {
+  var planner = Driver(sample.town())
+  expect planner.press("l" + each("f", "X")).contains("There's no marker there.")
+}
+
 // A square block, with markers A to D clockwise from its top left corner, where the cursor is.
 const block = "dmLmJmHmK\x1b"
 
