@@ -56,8 +56,8 @@ pub type App {
     @revision > old @revision or (@revision == old @revision and identical(@survey, old @survey))
   }
 
-// `path` is where the survey is kept, if anywhere.
-pub fn App.new(take opened: Survey, take path: Path? = none) -> App {
+// `path` is where the survey is kept, so that the heights are never written there.
+pub fn App.new(take opened: Survey, take path: Path) -> App {
   App {
     heights_writer: HeightsWriter(path),
     plan: Frozen.of(Fit.of(opened.planned_network())),

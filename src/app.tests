@@ -7,7 +7,7 @@ fn App.type_rise(edit self, run: Size, rise: Int) {
 }
 
 test "undo goes back 100 changes and no further, and redo brings them all back" {
-  var state = App(street(2, [0], [(0, 1, 0)]))
+  var state = App(street(2, [0], [(0, 1, 0)]), "town.json")
   for rise in 1..=103 { state.type_rise(0, rise) }
 
   for rise in reverse 3..103 {
@@ -23,7 +23,7 @@ test "undo goes back 100 changes and no further, and redo brings them all back" 
 }
 
 test "a change that's refused, or that changes nothing, isn't a step to undo or a reason to save" {
-  var state = App(street(2, [0], [(0, 1, 0)]))
+  var state = App(street(2, [0], [(0, 1, 0)]), "town.json")
   state.type_rise(0, 1)
   state.type_rise(0, 2)
   state.undo()

@@ -9,7 +9,7 @@ import ./view
 pub data Driver { state: App, session: ui.Session }
 
 pub fn Driver.new(take opened: Survey = Survey(), size: (Int, Int) = (80, 24)) -> Driver {
-  Driver { state: App(opened), session: ui.Session.new(size) }
+  Driver { state: App(opened, "town.json"), session: ui.Session.new(size) }
 }
 
 pub fn Driver.frame(edit self) -> Frame {

@@ -9,7 +9,7 @@ const header = "marker,height,error_mm,status\n"
 
 // Whatever is written has to be replaceable the next day.
 fn csv_of(current: Survey) -> Text {
-  text = encode(current, App(current).results.value)
+  text = encode(current, App(current, "town.json").results.value)
   expect has_only_heights(text)
   text
 }

@@ -9,12 +9,12 @@ import ./typed_path
 pub data NotWritten { message: Text }
 
 pub type HeightsWriter {
-  survey_path: Path?,           // none if the survey has no file
+  survey_path: Path,
   written: Set<Text> = Set(),   // the real paths that this session has written
   ours: Set<[u8; 32]> = Set(),  // the digests of what it wrote, or a failed write may have left
 }
 
-pub fn HeightsWriter.new(take survey_path: Path?) -> HeightsWriter { HeightsWriter { survey_path } }
+pub fn HeightsWriter.new(take survey_path: Path) -> HeightsWriter { HeightsWriter { survey_path } }
 
 pub fn HeightsWriter.write(edit self, typed: Str, contents: Str) {
   // **Whole or not at all.** An update replaces a file in one step, and makes no folder.
@@ -29,7 +29,7 @@ pub fn HeightsWriter.write(edit self, typed: Str, contents: Str) {
 
 fn HeightsWriter.replace(edit self, path: Path, contents: Str) {
   // A new survey has no file yet, and couldn't be saved if the heights took its place.
-  if @survey_path is some(reserved) and leads_to(path, reserved) {
+  if leads_to(path, @survey_path) {
     fail NotWritten { message: "That's where the survey is kept. Type another path." }
   }
 

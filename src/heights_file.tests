@@ -42,7 +42,7 @@ test "a file that has anything else is kept" {
 }
 
 test "heights that someone has changed during the session are kept, until they're removed" {
-  var writer = HeightsWriter(none)
+  var writer = HeightsWriter("town.json")
   writer.write("heights.csv", yesterday)
   theirs = yesterday.replace("1.0000", "1.0001")
   Fs.files["heights.csv"] = copy theirs.bytes
@@ -123,7 +123,7 @@ test "a power cut leaves the old heights or the new ones" {
 
 test "a failing disk leaves the old heights or the new ones, and doesn't block the next try" {
   Fs.files["heights.csv"] = copy yesterday.bytes
-  var writer = HeightsWriter(none)
+  var writer = HeightsWriter("town.json")
   simulate(() => {
     for contents in [header, today] {
       writer.write("heights.csv", contents) catch _ {}

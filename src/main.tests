@@ -349,7 +349,7 @@ test "two copies that write to one path at once leave the whole of one's heights
     for process in copies { press(process, "", "Wrote ") }
 
     texts = [sample.town(), Survey()].map(
-      current => heights_csv.encode(current, App(current).results.value)
+      current => heights_csv.encode(current, App(current, "town.json").results.value)
     )
     last = texts.find(read_file("heights.csv") else "") else panic("the file is neither's")
 

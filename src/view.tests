@@ -245,7 +245,7 @@ test "no keys crash it at any size, and what's shown is what a reload would show
   for choice in choices.first_items(40) { _ = planner.press(commands[choice % commands.size]) }
 
   state = planner.state
-  reloaded = App(survey_file.decode(survey_file.encode(state.survey.value)))
+  reloaded = App(survey_file.decode(survey_file.encode(state.survey.value)), "town.json")
   expect reloaded.survey == state.survey
   expect reloaded.plan == state.plan and reloaded.results == state.results
   if state.page is :suggest {

@@ -80,6 +80,7 @@ test "after a bad path the prompt stays open, until Esc" {
   io.make_folders("books")
   (path, reason) = each(
     ("", "Type the path of a CSV file."),
+    ("town.json", "That's where the survey is kept. Type another path."),
     ("books", "Can't write there: it's a folder."),
     ("missing/heights.csv", "Can't write there: no such file or folder."),
     ("/dev/null", "a device that can't be used here."),
