@@ -1,9 +1,9 @@
 // Saves the survey on a thread of its own, since a key can keep the view busy for minutes.
-import colors { ColorSupport }
 import cores
 import tasks
 import extra/term_ui as ui
 import ./app { App }
+import ./not_saved { Overdraw }
 import ./survey { Survey }
 import ./survey_file { SurveyFile }
 import ./view
@@ -19,8 +19,6 @@ pub const problem_changed = tasks.Notify.new()
 
 pub locked port Desk = Handover {
   offer,
-  enter_view,
-  leave_view,
   begin_save,
   end_save,
   close,
@@ -34,21 +32,14 @@ pub locked port Desk = Handover {
 pub type Handover {
   file: SurveyFile?,       // none while a save has it
   offered_revision: Int?,  // the App's revision that was last offered, or that the file began with
-  palette: ColorSupport,
   unsaved: Frozen<Survey>? = none,
   due: MonotonicTime,     // when `unsaved` is to be saved
   failure: Text? = none,  // why the last save failed
-  is_view_running: Bool = false,
-  is_title_overdrawn: Bool = false,
   has_view_ended: Bool = false,
 }
 
-pub fn Handover.new(
-  take file: SurveyFile,
-  saved_revision: Int?,
-  palette: ColorSupport,
-) -> Handover {
-  Handover { file, offered_revision: saved_revision, palette, due: Clock.monotonic() }
+pub fn Handover.new(take file: SurveyFile, saved_revision: Int?) -> Handover {
+  Handover { file, offered_revision: saved_revision, due: Clock.monotonic() }
 }
 
 fn Handover.is_saved(self) -> Bool { @unsaved is none }
@@ -61,14 +52,6 @@ fn Handover.offer(edit self, take current: Frozen<Survey>, revision: Int) {
   if @unsaved is none { @due = Clock.monotonic() + save_delay }
   (@offered_revision, @unsaved) = (revision, current)
   desk_changed.wake_all()
-}
-
-fn Handover.enter_view(edit self) { @is_view_running = true }
-
-// Returns whether the title was drawn over meanwhile.
-fn Handover.leave_view(edit self) -> Bool {
-  @is_view_running = false
-  replace(edit @is_title_overdrawn, false)
 }
 
 // `survey` is none if there's nothing to save.
@@ -84,15 +67,9 @@ fn Handover.end_save(edit self, take save: Save, take failure: Text?) {
   claim if old failure is not none { @unsaved == (old @unsaved else old save.survey) }
   claim if old failure is none { @unsaved == old @unsaved }
 
-  if failure is some(problem) {
+  if failure is not none {
     if @unsaved is none { @unsaved = save.survey }
     @due = Clock.monotonic() + save_delay
-
-    // The view may be busy for minutes. While it runs, nothing else draws or leaves the screen.
-    if @is_view_running {
-      view.overdraw_title(problem, @palette)
-      @is_title_overdrawn = true
-    }
   }
 
   if failure != @failure { problem_changed.wake_all() }
@@ -118,6 +95,7 @@ pub fn save_now() {
   if save.survey is some(current) {
     save.file.save(current.value) catch e {
       Desk.end_save(save, "{e}")
+      Overdraw.draw_if_in_view("{e}")
       fail e
     }
   }
@@ -154,7 +132,7 @@ pub fn alongside<R: Copy + Owned>(run_view: concurrent fn() -> R) -> R {
 
 // Runs the view once, and offers the survey before the screen can show it.
 pub fn show(edit state: App) {
-  Desk.enter_view()
+  Overdraw.enter_view()
   state.save_problem = Desk.problem()
   view.show(edit state)
   Desk.offer(state.survey, state.revision)
@@ -165,5 +143,5 @@ pub fn show(edit state: App) {
     false
   })
 
-  if Desk.leave_view() { ui.repaint() }
+  if Overdraw.leave_view() { ui.repaint() }
 }

@@ -10,6 +10,7 @@ import extra/term_ui as ui
 import ./app { App }
 import ./autosave { Desk, Handover }
 import ./heights_file { HeightsWriter }
+import ./not_saved { Overdraw, OverdrawState }
 import ./sample
 import ./survey { Survey }
 import ./survey_file { SurveyFile }
@@ -91,7 +92,7 @@ fn run_on_screen(edit state: App) -> ui.Ending {
 fn run(options: Options) -> ui.Ending {
   Opened { app, file, saved_revision } = take open(options)
   var state = app
-  with Desk = Handover(file, saved_revision, terminal.palette(:output)) {
+  with Desk = Handover(file, saved_revision), Overdraw = OverdrawState(terminal.palette(:output)) {
     ending = run_on_screen(edit state)
     Desk.offer(state.survey, state.revision)
     autosave.save_now() catch e {

@@ -1,5 +1,4 @@
 // Lays out the screen.
-import colors { ColorSupport }
 import extra/term_ui as ui
 import extra/tui { Style }
 import ./app { App, Page, Tool }
@@ -7,6 +6,7 @@ import ./help
 import ./keys
 import ./looks
 import ./map_view
+import ./not_saved
 import ./panel
 
 table key_hints(tool: Tool) -> Str {
@@ -44,23 +44,8 @@ pub fn show(edit state: App) {
   input_line(edit state)
 }
 
-const not_saved_style = Style { color: :red, reverse: true, bold: true }
-
-fn not_saved(problem: Str) -> Text { " NOT SAVED: {problem}" }
-
-// Puts a failed save's message straight on the terminal, for when the view is too busy to show it.
-pub fn overdraw_title(problem: Str, palette: ColorSupport) {
-  message = tui.Run { text: not_saved(problem), style: not_saved_style }
-
-  // This saves the cursor, clears the first row, and puts the cursor back afterward.
-  Stdout.write("\x1b7\x1b[H\x1b[2K{tui.format_runs([message], palette)}\x1b8")
-  _ = Stdout.flush()
-}
-
 fn title_bar(state: App) {
-  if state.save_problem is some(problem) {
-    return ui.label(not_saved(problem), style: not_saved_style)
-  }
+  if state.save_problem is some(problem) { return not_saved.show(problem) }
 
   ui.row(style: Style { reverse: true }, () => {
     ui.label(" Height Survey Loops")
