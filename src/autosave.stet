@@ -1,12 +1,9 @@
 // Saves the survey on a thread of its own, since a key can keep the view busy for minutes.
 import cores
 import tasks
-import extra/term_ui as ui
-import ./app { App }
 import ./not_saved { Overdraw }
 import ./survey { Survey }
 import ./survey_file { SurveyFile }
-import ./view
 
 // A change waits this long, so that those that follow are saved with it. That leaves time to write,
 // so that it's on the disk within half a second. A failed save waits as long to be tried again.
@@ -104,7 +101,7 @@ pub fn save_now() {
 }
 
 // After a failure the work goes on, and the save is tried again.
-fn try_to_save() {
+pub fn try_to_save() {
   save_now() catch _ {}
 }
 
@@ -115,33 +112,20 @@ fn keep_saving() {
   }
 }
 
-// Keeps saving until `run_view` returns. A signal doesn't stop that, since the view may be too busy
-// to return before the program is ended.
-pub fn alongside<R: Copy + Owned>(run_view: concurrent fn() -> R) -> R {
+// Keeps saving until `work` returns. A signal doesn't stop that, since `work` may be too busy to
+// return before the program is ended.
+pub fn keep_saving_during<R: Copy + Owned>(work: concurrent fn() -> R) -> R {
+  // Tasks share a thread, so a task would have to wait for a slow key. `cores.each` starts another
+  // thread, but its core 0 is this one, which is left to `work`. It can only be called from the
+  // first function of `tasks.all`.
   (_, result) = tasks.all(
     () => cores.each(2, core => if core == 1 { tasks.uncanceled(forever, keep_saving) }),
     () => {
-      result = run_view()
+      result = work()
       Desk.close()
       result
     },
   )
 
   result
-}
-
-// Runs the view once, and offers the survey before the screen can show it.
-pub fn show(edit state: App) {
-  Overdraw.enter_view()
-  state.save_problem = Desk.problem()
-  view.show(edit state)
-  Desk.offer(state.survey, state.revision)
-
-  // No thread runs while the program is suspended, so this saves first, and passes the key on.
-  ui.intercept_keys(event => {
-    if event is :key(:char('z'), :ctrl) { try_to_save() }
-    false
-  })
-
-  if Overdraw.leave_view() { ui.repaint() }
 }

@@ -3,12 +3,12 @@
 // Plans and adjusts a network of survey runs, on a full screen. FILE is saved as it changes.
 import cli
 import io
-import screen_io { ScreenIo }
 import system
 import terminal
 import extra/term_ui as ui
 import ./app { App }
 import ./autosave { Desk, Handover }
+import ./event_loop
 import ./heights_file { HeightsWriter }
 import ./not_saved { Overdraw, OverdrawState }
 import ./sample
@@ -25,16 +25,6 @@ data Options {
 }
 
 Options is cli.Cli { file as "FILE" }
-
-// How long the program has to finish after a signal such as SIGTERM.
-const time_to_stop = 5s
-
-// Without Alt, Esc and a quick second key are read as two keys.
-const screen_options = ui.Options {
-  uses_mouse: false,
-  uses_alt: false,
-  redraw_on: autosave.problem_changed,
-}
 
 type Failure { message: LogLine }
 
@@ -64,36 +54,15 @@ fn open(options: Options) -> Opened {
   Opened { app: App(sample.town(), path), file, saved_revision: none }
 }
 
-fn run_view(take state: App, screen: terminal.Screen) -> (App, ui.Ending) {
-  ending = with ScreenIo = screen.io() {
-    ui.run(edit state, screen_options, (edit draft, edit provider) => with ui.View = edit provider {
-      autosave.show(edit draft)
-    })
-  }
-
-  (state, ending)
-}
-
-// Takes over the terminal, runs the view until it ends, and then puts the terminal back.
-fn run_on_screen(edit state: App) -> ui.Ending {
-  (ending, received) = terminal.full_screen(time_to_stop, screen => {
-    (edited, ending) = autosave.alongside(() => run_view(copy state, screen))
-    state = edited
-    ending
-  }) catch e {
-    fail Failure { message: "can't use the terminal: {e}" }
-  }
-
-  // If a signal stopped the program, it exits by that signal once main has returned.
-  if received is some(signal) { Signals.exit_with_signal(signal) }
-  ending
-}
-
-fn run(options: Options) -> ui.Ending {
+// Opens the survey, lets the user work on it, and saves what's still unsaved at the end.
+fn edit_survey(options: Options) -> ui.Ending {
   Opened { app, file, saved_revision } = take open(options)
   var state = app
   with Desk = Handover(file, saved_revision), Overdraw = OverdrawState(terminal.palette(:output)) {
-    ending = run_on_screen(edit state)
+    ending = event_loop.take_over_terminal(edit state) catch e {
+      fail Failure { message: "can't use the terminal: {e}" }
+    }
+
     Desk.offer(state.survey, state.revision)
     autosave.save_now() catch e {
       Console.print(survey_file.encode(state.survey.value))
@@ -106,7 +75,10 @@ fn run(options: Options) -> ui.Ending {
 
 fn main() -> u8 {
   options = cli.read<Options>("heightloops") catch e { return cli.report(e) }
-  ending = run(options) catch failure { return io.report(1, "heightloops: {failure.message}") }
+  ending = edit_survey(options) catch failure {
+    return io.report(1, "heightloops: {failure.message}")
+  }
+
   match ending {
     :quit => 0
     :interrupted => 130  // as a shell reports Ctrl-C
