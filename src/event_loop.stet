@@ -3,7 +3,8 @@ import screen_io { ScreenIo }
 import terminal
 import extra/term_ui as ui
 import ./app { App }
-import ./autosave { Desk }
+import ./autosave
+import ./backlog { Backlog }
 import ./not_saved { Overdraw }
 import ./view
 
@@ -14,7 +15,7 @@ const time_to_stop = 5s
 const screen_options = ui.Options {
   uses_mouse: false,
   uses_alt: false,
-  redraw_on: autosave.problem_changed,
+  redraw_on: backlog.problem_changed,
 }
 
 // Gives the terminal back once the user has quit, or a signal has come.
@@ -43,9 +44,9 @@ fn handle_events(take state: App, screen: terminal.Screen) -> (App, ui.Ending) {
 // Runs the view once, and offers the survey for saving before the screen can show it.
 fn one_pass(edit state: App) {
   Overdraw.enter_view()
-  state.save_problem = Desk.problem()
+  state.save_problem = Backlog.problem()
   view.show(edit state)
-  Desk.offer(state.survey, state.revision)
+  Backlog.offer(state.survey, state.revision)
   save_before_suspending()
   if Overdraw.leave_view() { ui.repaint() }
 }

@@ -7,7 +7,8 @@ import system
 import terminal
 import extra/term_ui as ui
 import ./app { App }
-import ./autosave { Desk, Handover }
+import ./autosave { FileSlot, FileSlotState }
+import ./backlog { Backlog, BacklogState }
 import ./event_loop
 import ./heights_file { HeightsWriter }
 import ./not_saved { Overdraw, OverdrawState }
@@ -58,12 +59,14 @@ fn open(options: Options) -> Opened {
 fn edit_survey(options: Options) -> ui.Ending {
   Opened { app, file, saved_revision } = take open(options)
   var state = app
-  with Desk = Handover(file, saved_revision), Overdraw = OverdrawState(terminal.palette(:output)) {
+  with Backlog = BacklogState(saved_revision),
+      FileSlot = FileSlotState(file),
+      Overdraw = OverdrawState(terminal.palette(:output)) {
     ending = event_loop.take_over_terminal(edit state) catch e {
       fail Failure { message: "can't use the terminal: {e}" }
     }
 
-    Desk.offer(state.survey, state.revision)
+    Backlog.offer(state.survey, state.revision)
     autosave.save_now() catch e {
       Console.print(survey_file.encode(state.survey.value))
       fail Failure { message: "can't save the survey, so it's printed above: {e}" }
