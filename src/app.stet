@@ -279,10 +279,9 @@ fn App.read_book(edit self, path: Str) -> Bool {
   run = entered.first_changed_run() else return true
 
   // The page comes first, or the change might work out suggestions that nobody would see.
-  @open_page(:runs)
+  @turn_to(:runs)
   @change_to(entered.survey)
-  @selected = run
-  @move_selection(0)
+  @select(run)
   true
 }
 

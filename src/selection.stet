@@ -59,20 +59,45 @@ fn App.accept_suggestion(edit self) {
 
   if not is_added { return }
   @say("Added {wording.run_title(@survey.value, @survey.runs.size - 1)}.")
-  @selected = 0
-  @move_selection(0)
+  @select(0)
 }
 
-// The first run of the selected row stays selected on the page of runs.
-pub fn App.open_page(edit self, page: Page) {
-  run = @highlighted_runs().first()
-
-  // The cursor may be at a known height that the row names, where other runs pass.
-  keeps_run = page is :runs and run is not none and @has_cursor(@named_markers())
+// Opens a page with its first row selected, and leaves the cursor alone.
+fn App.turn_to(edit self, page: Page) {
   @page = page
   @refresh_suggestions()
-  @selected = if page is :runs { run else 0 } else { 0 }
-  if page is :suggest | :blame { @move_selection(0) } else if not keeps_run { @select_at_cursor() }
+  @selected = 0
+}
+
+// Opens a page as its number key does. Suggestions and mistakes are ranked, so the cursor goes to
+// the first. On the other pages it stays, and chooses the row.
+pub fn App.open_page(edit self, page: Page) {
+  match page {
+    :runs => {
+      run = @run_to_open_on()
+      @turn_to(page)
+      @selected = run
+    }
+    :suggest | :blame => @go_to(page, 0)
+    :loops | :heights => {
+      @turn_to(page)
+      @select_at_cursor()
+    }
+  }
+}
+
+// That's the selected row's first run, unless the cursor is on some other run, and not on that one
+// or on a known height that the row names.
+fn App.run_to_open_on(self) -> Size {
+  first = @highlighted_runs().first()
+  if first is some(run) and (@is_under_cursor(run) or @has_cursor(@named_markers())) { return run }
+  @survey.runs.find_where(run => run.route.has(@cursor)) else first else 0
+}
+
+// Opens a page on this row, and takes the cursor there.
+fn App.go_to(edit self, page: Page, row: Size) {
+  @turn_to(page)
+  @select(row)
 }
 
 // Moves the selection down the list, or up if `rows` is negative.
@@ -81,15 +106,10 @@ pub fn App.move_selection(edit self, rows: Int) {
   @select((@selected + rows).clamp(0, @row_count() - 1))
 }
 
-// Opens a page on this row, wherever the cursor was.
-fn App.go_to(edit self, page: Page, row: Size) {
-  @open_page(page)
-  @select(row)
-}
-
-// Selects a row, and takes the cursor there.
+// Selects a row, and takes the cursor there. If the list is empty, the cursor stays.
 fn App.select(edit self, row: Size) {
   @selected = row
+  if @row_count() == 0 { return }
   @cursor = match @page {
     :blame if @named_markers().first() is some(marker) => @survey.markers.key_at(marker)
     :runs | :loops | :blame => middle(@survey.runs[@highlighted_runs()[0]].route)
@@ -171,7 +191,7 @@ pub fn App.activate(edit self) {
       if runs.is_empty() { @go_to(:heights, markers[0]) } else { @go_to(:runs, runs[0]) }
     }
     :heights => {
-      @move_selection(0)
+      @select(@selected)
       @fix_height()
     }
   }
