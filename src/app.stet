@@ -1,7 +1,7 @@
 // The state of the interface, and what the user can do to it.
 part selection
 
-import ./blame { Finding, Fit, Results }
+import ./blame { Fit, Results }
 import ./book_file
 import ./grid { Direction, Square }
 import ./heights

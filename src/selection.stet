@@ -20,25 +20,28 @@ pub fn App.row_count(self) -> Size {
   }
 }
 
-// The runs that the selected row is about.
-pub fn App.highlighted_runs(self) -> List<Size> {
-  if @row_count() == 0 { return [] }
+// What a row stands for on the map. `new_route` is that of a run that isn't there yet.
+data Row { markers: List<Size> = [], runs: List<Size> = [], new_route: List<Square> = [] }
+
+fn App.row(self, index: Size) -> Row {
   match @page {
-    :runs => [@selected]
-    :loops => @results.fit.checks.loops[@selected].steps.map(step => step.run)
-    :blame => @results.verdict.findings[@selected].runs
-    :suggest | :heights => []
+    :runs => Row { runs: [index] }
+    :suggest => Row { new_route: @suggestions[index].route }
+    :loops => Row { runs: @results.fit.checks.loops[index].steps.map(step => step.run) }
+    :blame => {
+      finding = @results.verdict.findings[index]
+      Row { markers: finding.markers, runs: finding.runs }
+    }
+    :heights => Row { markers: [index] }
   }
 }
 
-// The markers whose known heights the selected row names.
-fn App.named_markers(self) -> List<Size> {
-  if @page is :blame and @row_count() > 0 {
-    @results.verdict.findings[@selected].markers
-  } else {
-    []
-  }
+// It stands for nothing if the list is empty.
+fn App.selected_row(self) -> Row {
+  if @row_count() == 0 { Row {} } else { @row(@selected) }
 }
+
+pub fn App.highlighted_runs(self) -> List<Size> { @selected_row().runs }
 
 pub fn App.selected_suggestion(self) -> read Suggestion? {
   if @page is :suggest { @suggestions.get(@selected) } else { none }
@@ -89,8 +92,9 @@ pub fn App.open_page(edit self, page: Page) {
 // That's the selected row's first run, unless the cursor is on some other run, and not on that one
 // or on a known height that the row names.
 fn App.run_to_open_on(self) -> Size {
-  first = @highlighted_runs().first()
-  if first is some(run) and (@is_under_cursor(run) or @has_cursor(@named_markers())) { return run }
+  Row { markers, runs, .. } = @selected_row()
+  first = runs.first()
+  if first is some(run) and (@is_on_run(run) or @is_on_marker(markers)) { return run }
   @survey.runs.find_where(run => run.route.has(@cursor)) else first else 0
 }
 
@@ -106,42 +110,40 @@ pub fn App.move_selection(edit self, rows: Int) {
   @select((@selected + rows).clamp(0, @row_count() - 1))
 }
 
-// Selects a row, and takes the cursor there. If the list is empty, the cursor stays.
-fn App.select(edit self, row: Size) {
-  @selected = row
-  if @row_count() == 0 { return }
-  @cursor = match @page {
-    :blame if @named_markers().first() is some(marker) => @survey.markers.key_at(marker)
-    :runs | :loops | :blame => middle(@survey.runs[@highlighted_runs()[0]].route)
-    :suggest => middle(@suggestions[@selected].route)
-    :heights => @survey.markers.key_at(@selected)
+// Selects a row, and takes the cursor to its first marker, or else to the middle of its first run.
+fn App.select(edit self, index: Size) {
+  @selected = index
+  row = @selected_row()
+  if row.markers.first() is some(marker) {
+    @cursor = @survey.markers.key_at(marker)
+  } else if row.runs.first() is some(run) {
+    @cursor = middle(@survey.runs[run].route)
+  } else if not row.new_route.is_empty() {
+    @cursor = middle(row.new_route)
   }
 }
 
 fn middle(route: [Square]) -> Square { route[route.size / 2] }
 
-// Where several rows pass under the cursor, the one that's already selected stays so.
+// Where several rows are under the cursor, the one that's already selected stays so.
 fn App.select_at_cursor(edit self) {
-  if @highlighted_runs().any(run => @is_under_cursor(run)) { return }
-  if @has_cursor(@named_markers()) { return }
-  found = match @page {
-    :runs => @survey.runs.find_where(run => run.route.has(@cursor))
-    :suggest => none
-    :loops => @results.fit.checks.loops.find_where(
-      around => around.steps.any(step => @is_under_cursor(step.run))
-    )
-    :blame => @results.verdict.findings.find_where(
-      finding => @has_cursor(finding.markers) or finding.runs.any(run => @is_under_cursor(run))
-    )
-    :heights => @survey.markers.position(@cursor)
+  if @is_on_row(@selected_row()) { return }
+  for index in 0..@row_count() {
+    if @is_on_row(@row(index)) {
+      @selected = index
+      return
+    }
   }
-
-  if found is some(row) { @selected = row }
 }
 
-fn App.is_under_cursor(self, run: Size) -> Bool { @survey.runs[run].route.has(@cursor) }
+// A suggestion's route doesn't count, since only the selected one is drawn.
+fn App.is_on_row(self, row: Row) -> Bool {
+  @is_on_marker(row.markers) or row.runs.any(run => @is_on_run(run))
+}
 
-fn App.has_cursor(self, markers: [Size]) -> Bool {
+fn App.is_on_run(self, run: Size) -> Bool { @survey.runs[run].route.has(@cursor) }
+
+fn App.is_on_marker(self, markers: [Size]) -> Bool {
   markers.any(marker => @survey.markers.key_at(marker) == @cursor)
 }
 
@@ -177,19 +179,13 @@ pub fn App.activate(edit self) {
     any step in @results.fit.checks.loops[old @selected].steps { @is_at_run(step.run) }
   }
 
+  Row { markers, runs, .. } = @selected_row()
   match @page {
     :runs => @enter_rise()
     :suggest => @accept_suggestion()
     :loops | :blame if @row_count() == 0 => @open_page(:runs)
-    :loops => {
-      steps = @results.fit.checks.loops[@selected].steps
-      at_cursor = steps.find_where(step => @is_under_cursor(step.run))
-      @go_to(:runs, steps[at_cursor else 0].run)
-    }
-    :blame => {
-      Finding { markers, runs, .. } = @results.verdict.findings[@selected]
-      if runs.is_empty() { @go_to(:heights, markers[0]) } else { @go_to(:runs, runs[0]) }
-    }
+    :loops => @go_to(:runs, runs.first_where(run => @is_on_run(run)) else runs[0])
+    :blame => if runs.is_empty() { @go_to(:heights, markers[0]) } else { @go_to(:runs, runs[0]) }
     :heights => {
       @select(@selected)
       @fix_height()
