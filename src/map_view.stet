@@ -66,7 +66,10 @@ fn draw_runs(edit map: Sketch, state: App) {
       if look != layer { continue }
       route = state.survey.runs[run].route
       map.draw_route(route, look.pen())
-      if route.all(square => square == state.cursor or state.survey.markers.has(square)) {
+
+      // Its ends are under markers, so only the squares between them can show.
+      between = route[1..route.size - 1]
+      if between.all(square => square == state.cursor or state.survey.markers.has(square)) {
         map.color_symbols(route, look.color)
       }
     }
