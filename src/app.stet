@@ -1,14 +1,15 @@
 // The state of the interface, and what the user can do to it.
 part selection
 
-import ./blame { Fit, Results }
 import ./book_file
+import ./fit { Fit }
 import ./grid { Direction, Square }
 import ./heights
 import ./heights_csv
 import ./heights_file { HeightsWriter }
 import ./questions { Prompt, Question }
 import ./reading { Reading }
+import ./results { Results }
 import ./sketch { Viewport }
 import ./suggest { Suggestion }
 import ./survey { Refusal, Survey }

@@ -1,15 +1,13 @@
 // Finds the runs and known heights to blame for mismatches that are too large to be chance, by
 // Baarda's data snooping: the group of suspects that best explains them is blamed and set aside,
 // and the rest are tested again.
-import ./adjustment { Adjustment, keeps_fixed_heights }
 import ./checks { Checks }
-import ./loops { Loop, are_alike }
+import ./fit { Fit, GroupTest }
+import ./loops { are_alike }
 import ./network { Network, Step }
 import ./rivals { Doubt }
 import ./survey { Accuracy }
-
-// Chance exceeds this many standard errors once in a thousand times.
-const limit = 3.29
+import ./tolerance
 
 // A group whose score is this close to the best can't be ruled out. With this margin, a given rival
 // wrongly clears the guilty group less than once in a hundred times.
@@ -17,74 +15,6 @@ const rival_margin = 6.0
 
 // Each finding takes two more adjustments, and the more there are, the less sure each is.
 pub const max_findings = 10
-
-pub fn standard_error_mm(accuracy: Accuracy, meters: F64) -> F64 {
-  F64(accuracy.units) / 100.0 * (meters / 1000.0).sqrt()
-}
-
-// The largest mismatch that chance explains in a loop of this length.
-pub fn tolerance_mm(accuracy: Accuracy, meters: F64) -> F64 {
-  limit * standard_error_mm(accuracy, meters)
-}
-
-pub data Closure { mismatch_mm: F64, tolerance_mm: F64 }
-
-pub fn Closure.of(net: Network, around: Loop, accuracy: Accuracy) -> Closure {
-  Closure {
-    mismatch_mm: adjustment.to_mm(adjustment.mismatch(net, around)),
-    tolerance_mm: tolerance_mm(accuracy, F64(around.meters(net))),
-  }
-}
-
-pub fn Closure.is_over(self) -> Bool { @mismatch_mm.abs() > @tolerance_mm }
-
-pub fn is_any_loop_over(checked: Checks, accuracy: Accuracy) -> Bool {
-  checked.loops.any(around => Closure.of(checked.net, around, accuracy).is_over())
-}
-
-// A group is tested as one loop, made of its own runs and the rest of the network. `suspect` is its
-// longest run, or a known height if it has none. `mistake_mm` is how much too high that would be,
-// if it were to blame.
-pub data GroupTest { suspect: Size, loop_meters: F64, mistake_mm: F64 }
-
-// The square of the mistake in standard errors, which is also how much of the misfit it explains.
-fn GroupTest.score(self, accuracy: Accuracy) -> F64 {
-  (@mistake_mm / standard_error_mm(accuracy, @loop_meters)).powi(2)
-}
-
-fn GroupTest.is_failed(self, accuracy: Accuracy) -> Bool { @score(accuracy) > limit * limit }
-
-// A network with its checks, its adjustment and a test for each group of runs.
-pub type Fit {
-  pub readonly checks: Checks,
-  pub readonly adjusted: Adjustment,
-  tests: Map<Size, GroupTest>,
-}
-  claim keeps_fixed_heights(@checks.net, @adjusted)
-
-pub fn Fit.of(take net: Network) -> Fit {
-  claim result.checks.net == old net
-
-  checked = Checks.of(net)
-  adjusted = Adjustment.of(checked)
-  links = checked.net.links
-  var tests = Map<Size, GroupTest>()
-  for run, link in links {
-    group = checked.group_of[run] else continue
-    if tests.get(group) is some(other) and links[other.suspect].meters >= link.meters { continue }
-    redundancy = adjusted.redundancy(checked.net, run)
-    tests[group] = GroupTest {
-      suspect: run,
-      loop_meters: F64(link.meters) / redundancy,
-      mistake_mm: -adjusted.corrections_mm[run] / redundancy,
-    }
-  }
-
-  Fit { checks: checked, adjusted, tests }
-}
-
-// Returns none if the run is unchecked.
-pub fn Fit.test_of(self, run: Size) -> GroupTest? { @tests[try @checks.group_of[run]] }
 
 // The tests of a Fit, and those of its known heights too. The lists are by suspect.
 data Lineup {
@@ -154,7 +84,7 @@ pub fn Verdict.markers(self) -> List<Size> { @findings.flat_map(finding => findi
 
 // Whether none of the runs is unchecked, and they include all that are in the same loops as any
 // one.
-spec fn is_fair(checked: Checks, runs: [Size]) -> Bool {
+pub spec fn is_fair(checked: Checks, runs: [Size]) -> Bool {
   every a in 0..checked.group_of.size {
     if runs.has(a) {
       checked.group_of[a] is not none and every b in 0..checked.group_of.size {
@@ -171,7 +101,8 @@ data Mistake { step: Step, tested: GroupTest, suspects: List<Size> }
 // Whether chance explains the difference in their sizes.
 fn Mistake.has_size_of(self, other: Mistake, accuracy: Accuracy) -> Bool {
   difference_mm = @tested.mistake_mm.abs() - other.tested.mistake_mm.abs()
-  difference_mm.abs() <= tolerance_mm(accuracy, @tested.loop_meters + other.tested.loop_meters)
+  difference_mm.abs()
+    <= tolerance.tolerance_mm(accuracy, @tested.loop_meters + other.tested.loop_meters)
 }
 
 // Returns the sets of mistakes to look for rivals of: any two of one size, and all of one size.
@@ -257,26 +188,4 @@ fn suspects(before: Lineup, after: Lineup, worst: GroupTest, accuracy: Accuracy)
   }
 
   members(before.group_of, groups)
-}
-
-// All that the measurements say, for runs of a given accuracy.
-pub type Results {
-  pub readonly fit: Fit,
-  pub readonly accuracy: Accuracy,
-  pub readonly verdict: Verdict,
-  pub readonly has_loop_over_limit: Bool,
-}
-  claim @has_loop_over_limit == is_any_loop_over(@fit.checks, @accuracy)
-  claim every finding in @verdict.findings { is_fair(@fit.checks, finding.runs) }
-
-pub fn Results.of(take net: Network, accuracy: Accuracy) -> Results {
-  claim result.fit.checks.net == old net and result.accuracy == accuracy
-
-  fit = Fit.of(net)
-  Results {
-    verdict: Verdict.of(fit, accuracy),
-    has_loop_over_limit: is_any_loop_over(fit.checks, accuracy),
-    fit,
-    accuracy,
-  }
 }

@@ -1,6 +1,7 @@
 import random
 import ./network { Height }
 import ./networks
+import ./adjustment
 
 // Returns the verdict on a level network in which these runs are off by so many meters.
 fn verdict_on(take net: Network, mistakes: [(Size, Height)]) -> Verdict {

@@ -1,5 +1,6 @@
 // What's said of the heights, on page 5 and in their file.
-import ./blame { Results }
+import ./results { Results }
+import ./tolerance
 
 // Returns none if the marker has no height.
 pub fn height_digits(results: Results, marker: Size) -> Text? {
@@ -14,7 +15,7 @@ pub fn error_digits(results: Results, marker: Size) -> Text? {
   }
 
   variance = fit.adjusted.variances.from_ground[fit.checks.net.node(marker)]
-  blame.standard_error_mm(results.accuracy, variance).to_fixed(1)
+  tolerance.standard_error_mm(results.accuracy, variance).to_fixed(1)
 }
 
 // Why the heights can't be relied on yet.
@@ -26,7 +27,7 @@ pub table Warning  | text: Str {
 
 pub fn warnings(results: Results) -> List<Warning> {
   // **Warned.** While a listed loop is over its limit, the heights have a warning.
-  claim if blame.is_any_loop_over(results.fit.checks, results.accuracy) { result.size > 0 }
+  claim if tolerance.is_any_loop_over(results.fit.checks, results.accuracy) { result.size > 0 }
 
   findings = results.verdict.findings
   var found = List<Warning>()

@@ -1,8 +1,8 @@
 // The heights that page 5 shows, as CSV.
 import csv
-import ./blame { Results }
 import ./checks { Checks }
 import ./heights
+import ./results { Results }
 import ./survey { Survey }
 import ./wording
 

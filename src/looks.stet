@@ -1,10 +1,10 @@
 // How a run is drawn. Each look has its own line too, for screens and eyes without color.
 import extra/tui { Color, Run, Style }
 import ./app { App }
-import ./blame { Results }
 import ./checks { Checks, Grade }
 import ./loops { are_alike, is_on_a_loop }
 import ./network { Network }
+import ./results { Results }
 import ./sketch { Line, Pen }
 
 // These are in order of how much attention they need.

@@ -1,12 +1,12 @@
 // The panel beside the map: a list, and below it the details of the selected row.
 import extra/term_ui as ui
 import ./app { App }
-import ./blame
 import ./details { Details }
 import ./looks { Look }
 import ./results_panel as results
 import ./suggest { Suggestion }
 import ./survey { Survey }
+import ./tolerance
 import ./trial { Trial }
 import ./wording
 
@@ -139,7 +139,7 @@ fn grade_meaning(state: App, run: Size) -> Text {
   (some(group), some(tested)) = (state.plan.checks.group_of[run], state.plan.test_of(run))
     else return "Any mistake here would slip through. It's in no loop, and on no path between known heights."
 
-  limit = blame.tolerance_mm(state.survey.accuracy, tested.loop_meters)
+  limit = tolerance.tolerance_mm(state.survey.accuracy, tested.loop_meters)
   caught = "A mistake over {limit.to_fixed(1)} mm would be caught"
   others = state.plan.checks.runs_in(Set.of([group])).filter(other => other != run)
   if others.is_empty() {

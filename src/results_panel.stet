@@ -2,13 +2,14 @@
 import extra/term_ui as ui
 import extra/tui { Style }
 import ./app { App }
-import ./blame { Closure, Finding, Results }
+import ./blame { Finding }
 import ./details { Details }
 import ./heights
 import ./looks { Look }
 import ./loops { Loop }
 import ./network { Network }
 import ./survey { Survey }
+import ./tolerance { Closure }
 import ./wording
 
 pub const loop_columns: List<ui.TableColumn> = [

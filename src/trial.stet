@@ -1,8 +1,8 @@
 // Tries a mistake on a plan, by measuring every other run perfectly and seeing what's blamed.
 // No known height explains it better than its own run does, and only the runs are reported.
 import ./adjustment
-import ./blame { Results }
 import ./network { Height }
+import ./results { Results }
 import ./survey { Survey }
 
 // `blamed` is empty if the mistake slips through. `harm_mm` is then the most that it moves a
