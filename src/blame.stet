@@ -4,9 +4,10 @@
 import ./checks { Checks }
 import ./fit { Fit, GroupTest }
 import ./loops { are_alike }
-import ./network { Network, Step }
-import ./rivals { Doubt }
+import ./network { Network }
+import ./rivals { Doubt, SignedSuspect }
 import ./survey { Accuracy }
+import ./suspect { BySuspect, Suspect }
 import ./tolerance
 
 // A group whose score is this close to the best can't be ruled out. With this margin, a given rival
@@ -16,47 +17,57 @@ const rival_margin = 6.0
 // Each finding takes two more adjustments, and the more there are, the less sure each is.
 pub const max_findings = 10
 
-// The tests of a Fit, and those of its known heights too. The lists are by suspect.
+// The tests of a Fit, and those of its known heights too.
 data Lineup {
   net: Network,
-  group_of: List<Size?>,
-  is_high: List<Bool>,  // whether it would be too high, if it were to blame
-  tests: Map<Size, GroupTest>,
+  group_of: BySuspect<Size?>,
+  is_high: BySuspect<Bool>,     // whether it would be too high, if it were to blame
+  tests: Map<Size, GroupTest>,  // by group
 }
 
 fn Lineup.of(fit: Fit) -> Lineup {
   net = fit.checks.net
-  group_of = fit.checks.suspect_groups()
-  joined = List
-    .filled_by(net.known.size, marker => Size(marker))
-    .filter(marker => group_of[net.suspect(marker)] is not none)
-  var is_high = fit.adjusted.corrections_mm.map(mm => mm < 0.0), tests = copy fit.tests
-  is_high.grow_to(group_of.size, false)
-  for i, excess in fit.adjusted.excesses(net, joined) {
-    suspect = net.suspect(joined[i])
-    is_high[suspect] = excess.mm > 0.0
-
-    // A group is known by its first suspect, so any other already has a test.
-    if group_of[suspect] == suspect {
-      tests[suspect] = GroupTest { suspect, loop_meters: excess.meters, mistake_mm: excess.mm }
-    }
+  var lineup = Lineup {
+    net,
+    group_of: fit.checks.suspect_groups(),
+    is_high: BySuspect {
+      runs: fit.adjusted.corrections_mm.map(mm => mm < 0.0),
+      known_heights: List.filled(net.known.size, false),
+    },
+    tests: fit.tests,
   }
 
-  Lineup { net, group_of, is_high, tests }
+  var joined = List<Size>(), groups = List<Size>()
+  for marker, group_or_none in lineup.group_of.known_heights {
+    groups.push(group_or_none else continue)
+    joined.push(marker)
+  }
+
+  for i, excess in fit.adjusted.excesses(net, joined) {
+    lineup.is_high.known_heights[joined[i]] = excess.mm > 0.0
+
+    // A group has one test, which is by its first known height only if it has no run.
+    _ = lineup.tests.get_or_insert(groups[i], GroupTest {
+      suspect: :known_height(joined[i]),
+      loop_meters: excess.meters,
+      mistake_mm: excess.mm,
+    })
+  }
+
+  lineup
 }
 
 // Returns none if the suspect is unchecked.
-fn Lineup.test_of(self, suspect: Size) -> GroupTest? { @tests[try @group_of[suspect]] }
+fn Lineup.test_of(self, suspect: Suspect) -> GroupTest? { @tests[try @group_of.at(suspect)] }
 
 // Tests a copy of the network, in which these runs are unused and these known heights are free.
-fn Lineup.without(self, suspects: [Size]) -> Lineup {
-  if suspects.is_empty() { return self }
+fn Lineup.without(self, left_out: [Suspect]) -> Lineup {
+  if left_out.is_empty() { return self }
   var net = copy @net
-  for suspect in suspects {
-    if suspect < net.links.size {
-      net.links[suspect].is_used = false
-    } else {
-      net.known[suspect - net.links.size] = none
+  for suspect in left_out {
+    match suspect {
+      :run(run) => net.links[run].is_used = false
+      :known_height(marker) => net.known[marker] = none
     }
   }
 
@@ -94,9 +105,9 @@ pub spec fn is_fair(checked: Checks, runs: [Size]) -> Bool {
   }
 }
 
-// A suspect that's set aside, as a run that's walked the way that makes it too high. Any one of
-// `suspects` could take its place, with the other mistakes left where they are.
-data Mistake { step: Step, tested: GroupTest, suspects: List<Size> }
+// A suspect that's set aside. Any one of `stand_ins` could take its place, with the other mistakes
+// left where they are.
+data Mistake { signed: SignedSuspect, tested: GroupTest, stand_ins: List<Suspect> }
 
 // Whether chance explains the difference in their sizes.
 fn Mistake.has_size_of(self, other: Mistake, accuracy: Accuracy) -> Bool {
@@ -106,15 +117,15 @@ fn Mistake.has_size_of(self, other: Mistake, accuracy: Accuracy) -> Bool {
 }
 
 // Returns the sets of mistakes to look for rivals of: any two of one size, and all of one size.
-fn equal_sets(mistakes: [Mistake], accuracy: Accuracy) -> List<List<Step>> {
-  var sets = List<List<Step>>()
+fn equal_sets(mistakes: [Mistake], accuracy: Accuracy) -> List<List<SignedSuspect>> {
+  var sets = List<List<SignedSuspect>>()
   for i, mistake in mistakes {
     for earlier in mistakes[..i] {
-      if earlier.has_size_of(mistake, accuracy) { sets.push([earlier.step, mistake.step]) }
+      if earlier.has_size_of(mistake, accuracy) { sets.push([earlier.signed, mistake.signed]) }
     }
 
     equal = mistakes.filter(other => other.has_size_of(mistake, accuracy))
-    if equal.size > 2 { sets.push_unique(equal.map(other => other.step)) }
+    if equal.size > 2 { sets.push_unique(equal.map(other => other.signed)) }
   }
 
   sets
@@ -125,7 +136,7 @@ pub fn Verdict.of(fit: Fit, accuracy: Accuracy) -> Verdict {
   claim every finding in result.findings { is_fair(fit.checks, finding.runs) }
 
   all = Lineup.of(fit)
-  var set_aside = List<Size>(), rest = copy all
+  var set_aside = List<Suspect>(), rest = copy all
   while set_aside.size < max_findings and worst_failure(rest, accuracy) is some(worst) {
     set_aside.push(worst.suspect)
     rest = all.without(set_aside)
@@ -139,8 +150,11 @@ pub fn Verdict.of(fit: Fit, accuracy: Accuracy) -> Verdict {
     alone = all.without(others)
     tested = alone.test_of(suspect) else panic("each was still checked when it was set aside")
     if tested.is_failed(accuracy) {
-      step = Step { run: suspect, is_forward: alone.is_high[suspect] }
-      mistakes.push(Mistake { step, tested, suspects: suspects(alone, rest, tested, accuracy) })
+      mistakes.push(Mistake {
+        signed: SignedSuspect { suspect, is_high: alone.is_high.at(suspect) },
+        tested,
+        stand_ins: stand_ins_for(tested, alone, rest, accuracy),
+      })
     } else {
       // The others explain it, so it's cleared, and they're judged again.
       (set_aside, rest) = (others, alone)
@@ -149,18 +163,18 @@ pub fn Verdict.of(fit: Fit, accuracy: Accuracy) -> Verdict {
   }
 
   // Mistakes of one size may also move together, to places where none of them could move alone.
-  doubts = equal_sets(mistakes, accuracy)
-    .map(equal => Doubt.of(all.net.with_heights_as_runs(), all.group_of, equal, set_aside))
+  doubts =
+    equal_sets(mistakes, accuracy).map(equal => Doubt.of(all.net, all.group_of, equal, set_aside))
   var findings = List<Finding>()
   for mistake in mistakes {
-    var named = copy mistake.suspects
+    var named = copy mistake.stand_ins
     for doubt in doubts {
-      if doubt.mistakes.has(mistake.step.run) { named.extend(doubt.rivals) }
+      if doubt.mistakes.has(mistake.signed.suspect) { named.extend(doubt.rivals) }
     }
 
-    groups = Set.of(named.filter_map(suspect => all.group_of[suspect]))
+    groups = Set.of(named.filter_map(suspect => all.group_of.at(suspect)))
     findings.push(Finding {
-      markers: members(all.group_of[all.net.links.size..], groups),
+      markers: members(all.group_of.known_heights, groups),
       runs: fit.checks.runs_in(groups),
       mistake_mm: mistake.tested.mistake_mm,
     })
@@ -177,7 +191,12 @@ fn worst_failure(lineup: Lineup, accuracy: Accuracy) -> GroupTest? {
 
 // Returns the suspects of the worst group and of its rivals. A rival explains the mismatches nearly
 // as well, and it's the same mismatches, since most of its score goes once the worst is set aside.
-fn suspects(before: Lineup, after: Lineup, worst: GroupTest, accuracy: Accuracy) -> List<Size> {
+fn stand_ins_for(
+  worst: GroupTest,
+  before: Lineup,
+  after: Lineup,
+  accuracy: Accuracy,
+) -> List<Suspect> {
   var groups = Set<Size>()
   for group, tested in before.tests {
     score = tested.score(accuracy)
@@ -187,5 +206,5 @@ fn suspects(before: Lineup, after: Lineup, worst: GroupTest, accuracy: Accuracy)
     }
   }
 
-  members(before.group_of, groups)
+  before.group_of.suspects_where(group => group is some(found) and groups.has(found))
 }

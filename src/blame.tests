@@ -13,8 +13,13 @@ fn blamed(take net: Network, mistakes: [(Size, Height)]) -> List<List<Size>> {
   verdict_on(net, mistakes).findings.map(finding => finding.runs)
 }
 
-fn Finding.suspects(self, net: Network) -> List<Size> {
-  @runs + @markers.map(marker => net.suspect(marker))
+// In the models' numbering.
+fn Finding.numbers(self, net: Network) -> List<Size> {
+  @runs + @markers.map(marker => net.links.size + marker)
+}
+
+fn Finding.suspects(self) -> List<Suspect> {
+  @runs.map(run => Suspect.run(run)) + @markers.map(marker => Suspect.known_height(marker))
 }
 
 fn repeated(times: Size) -> Network { networks.of(2, [0], List.filled(times, (0, 1))) }
@@ -104,7 +109,7 @@ test "a run that looked worst at first is cleared if other mistakes explain it" 
   mistakes: List<(Size, Height)> = [(1, 0.1), (2, 0.1), (7, -0.1), (8, -0.1)]
   for (run, rise) in mistakes { net.links[run].rise = rise }
 
-  expect worst_failure(Lineup.of(Fit.of(net)), 2)?.suspect == 0
+  expect worst_failure(Lineup.of(Fit.of(net)), 2)?.suspect == Suspect.run(0)
   expect blamed(net, []).sorted() == [[1], [2], [7], [8]]
 
   // A larger mistake is found before run 0 is cleared, and is then sized again with its help. That
@@ -222,7 +227,7 @@ fn with_two_mistakes(seed: u64) -> Network {
 
 test "two large mistakes blame every suspect of every smallest explanation" (seed: u64) {
   net = with_two_mistakes(seed)
-  findings = verdict_on(net, []).findings.map(finding => finding.suspects(net))
+  findings = verdict_on(net, []).findings.map(finding => finding.numbers(net))
   explanations = smallest_explanations(net)
   for suspect in 0..net.links.size + net.known.size {
     is_blamed = findings.any(named => named.has(suspect))
@@ -236,9 +241,9 @@ test "two large mistakes blame every suspect of every smallest explanation" (see
 }
 
 // Whether nothing fails, once some one suspect of each finding is set aside along with `chosen`.
-fn can_explain(all: Lineup, findings: [Finding], chosen: [Size]) -> Bool {
+fn can_explain(all: Lineup, findings: [Finding], chosen: [Suspect]) -> Bool {
   first = findings.first() else return worst_failure(all.without(chosen), 2) is none
-  first.suspects(all.net)
+  first.suspects()
     .any(suspect => not chosen.has(suspect) and can_explain(all, findings[1..], chosen + [suspect]))
 }
 

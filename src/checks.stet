@@ -6,6 +6,7 @@ import ./loops {
 }
 import ./network { Network }
 import ./paths { Forest }
+import ./suspect { BySuspect }
 
 pub type Grade = unchecked | caught | located
 
@@ -117,7 +118,7 @@ fn groups(by_run: [List<Int>]) -> List<Size?> {
 
 // Returns a group for each suspect. Those of the runs are as in `group_of`. A mistake in a known
 // height upsets the paths that lead from it to another, so those are its loops.
-pub fn Checks.suspect_groups(self) -> List<Size?> {
+pub fn Checks.suspect_groups(self) -> BySuspect<Size?> {
   var by_marker = List.filled(@net.known.size, List<Int>())
   for position, found in @loops {
     (start, end) = found.end_markers(@net)
@@ -126,7 +127,9 @@ pub fn Checks.suspect_groups(self) -> List<Size?> {
     by_marker[end].push(position)
   }
 
-  groups(loops_by_run(@loops, @net.links.size) + by_marker)
+  var runs = groups(loops_by_run(@loops, @net.links.size) + by_marker)
+  known_heights = runs.split_off(@net.links.size)
+  BySuspect { runs, known_heights }
 }
 
 pub fn Checks.group_size(self, group: Size) -> Int { @group_sizes[group] }

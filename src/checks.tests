@@ -52,6 +52,8 @@ test "the groups of known heights and runs agree with taking them away" (seed: u
   net = networks.arbitrary(seed, max_markers: 10, max_runs: 14)
   checks = Checks.of(net)
   found = checks.suspect_groups()
-  expect found.size == net.links.size + net.known.size and found.starts_with(checks.group_of)
-  for suspect, group in found { expect group == networks.alike(net, suspect).first() }
+  expect found.runs == checks.group_of and found.known_heights.size == net.known.size
+  for suspect, group in found.runs + found.known_heights {
+    expect group == networks.alike(net, suspect).first()
+  }
 }

@@ -3,12 +3,13 @@ import ./adjustment { Adjustment, keeps_fixed_heights }
 import ./checks { Checks }
 import ./network { Network }
 import ./survey { Accuracy }
+import ./suspect { Suspect }
 import ./tolerance
 
 // A group is tested as one loop, made of its own runs and the rest of the network. `suspect` is its
 // longest run, or a known height if it has none. `mistake_mm` is how much too high that would be,
 // if it were to blame.
-pub data GroupTest { suspect: Size, loop_meters: F64, mistake_mm: F64 }
+pub data GroupTest { suspect: Suspect, loop_meters: F64, mistake_mm: F64 }
 
 // The square of the mistake in standard errors, which is also how much of the misfit it explains.
 pub fn GroupTest.score(self, accuracy: Accuracy) -> F64 {
@@ -32,20 +33,29 @@ pub fn Fit.of(take net: Network) -> Fit {
 
   checked = Checks.of(net)
   adjusted = Adjustment.of(checked)
-  links = checked.net.links
   var tests = Map<Size, GroupTest>()
-  for run, link in links {
-    group = checked.group_of[run] else continue
-    if tests.get(group) is some(other) and links[other.suspect].meters >= link.meters { continue }
+  for group, run in longest_runs(checked) {
     redundancy = adjusted.redundancy(checked.net, run)
     tests[group] = GroupTest {
-      suspect: run,
-      loop_meters: F64(link.meters) / redundancy,
+      suspect: :run(run),
+      loop_meters: F64(checked.net.links[run].meters) / redundancy,
       mistake_mm: -adjusted.corrections_mm[run] / redundancy,
     }
   }
 
   Fit { checks: checked, adjusted, tests }
+}
+
+// By group.
+fn longest_runs(checked: Checks) -> Map<Size, Size> {
+  links = checked.net.links
+  var by_group = Map<Size, Size>()
+  for run, link in links {
+    edit longest = by_group.get_or_insert(checked.group_of[run] else continue, run)
+    if link.meters > links[longest].meters { longest = run }
+  }
+
+  by_group
 }
 
 // Returns none if the run is unchecked.

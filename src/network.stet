@@ -3,9 +3,6 @@
 //
 // All markers of known height count as one *node*, the ground, since a height can be carried from
 // any of them to any other without a run. A path between known heights is then just another loop.
-//
-// A *suspect* is whatever could hold a mistake: a run or a known height. Suspects are numbered with
-// the runs first, and then one for each marker.
 
 // Meters, to a tenth of a millimeter.
 pub type Elevation = Decimal(4)
@@ -49,21 +46,4 @@ pub fn Network.end_node(self, step: Step) -> Size { @node(@end_marker(step)) }
 // Returns the nodes at a run's start and end.
 pub fn Network.ends(self, run: Size) -> (Size, Size) {
   (@node(@links[run].from), @node(@links[run].to))
-}
-
-// Returns the number of a marker's known height among the suspects.
-pub fn Network.suspect(self, marker: Size) -> Size { @links.size + marker }
-
-// Returns the same loops in a network where every suspect is a run, with its own number. A known
-// height is the rise from a new marker at height 0. That run's length means nothing.
-pub fn Network.with_heights_as_runs(self) -> Network {
-  zero = @known.size
-  var tied = Network { known: @known.map(_ => none), links: @links }
-  tied.known.push(0)
-  for marker, height in @known {
-    is_used = height is not none
-    tied.links.push(Link { from: zero, to: marker, meters: 1, rise: height else 0, is_used })
-  }
-
-  tied
 }

@@ -62,6 +62,7 @@ pub fn loop_count(net: Network, left_out: [Size]) -> Int {
 }
 
 // Returns the network without these suspects. Their runs are unused, and their heights are freed.
+// The models number the suspects, with the runs first and then one for each marker.
 pub fn without(take net: Network, suspects: [Int]) -> Network {
   for suspect in suspects {
     if suspect < net.links.size {

@@ -1,5 +1,5 @@
-// Finds the runs that could take the place of several mistakes at once. Known heights count as
-// runs here.
+// Finds the suspects that could take the place of several mistakes at once. A known height counts
+// here as a run to its marker from one more, whose height is zero.
 //
 // Suppose that two of a marker's four runs are 50 mm too high. If the marker were 50 mm higher,
 // those would fit, and the other two would be wrong instead. So a run is a *rival* if raising some
@@ -9,43 +9,69 @@
 // After a maximum flow, some minimum cut parts two nodes unless there's room for more flow between
 // them both ways.
 import graph { Graph }
-import ./network { Network, Step }
+import ./network { Network }
+import ./suspect { BySuspect, Suspect }
 
 data Pipe { from: Size, to: Size, capacity: u32 = 1 }
 
-// Mistakes that could as well be elsewhere, and the other runs that they could be in.
-pub data Doubt { mistakes: List<Size>, rivals: List<Size> }
+// A suspect that's taken to be too high, or else too low.
+pub data SignedSuspect { suspect: Suspect, is_high: Bool }
 
-// `equal` has mistakes of one size, each walked the way that makes it too high. `set_aside` has the
-// runs of all the mistakes. The others are wrong anyway, so it costs nothing to spoil them.
-pub fn Doubt.of(net: Network, group_of: [Size?], equal: [Step], set_aside: [Size]) -> Doubt {
-  (source, sink) = (net.node_count(), net.node_count() + 1)
+// Mistakes that could as well be elsewhere, and the other suspects that they could be in.
+pub data Doubt { mistakes: List<Suspect>, rivals: List<Suspect> }
+
+// `equal` has mistakes of one size. `set_aside` has the suspects of all the mistakes. The others
+// are wrong anyway, so it costs nothing to spoil them.
+pub fn Doubt.of(
+  net: Network,
+  group_of: BySuspect<Size?>,
+  equal: [SignedSuspect],
+  set_aside: [Suspect],
+) -> Doubt {
+  (source, sink) = (net.known.size + 1, net.known.size + 2)
   var pipes = List<Pipe>()
-  for step in equal {
-    pipes.push(Pipe { from: source, to: net.end_node(step) })
-    pipes.push(Pipe { from: net.start_node(step), to: sink })
+  for SignedSuspect { suspect, is_high } in equal {
+    (from, to) = ends(net, suspect)
+    pipes.push(Pipe { from: source, to: if is_high { to } else { from } })
+    pipes.push(Pipe { from: if is_high { from } else { to }, to: sink })
   }
 
   // A mistake's own group is blamed with it anyway, so that's made too wide to cut.
-  blamed_groups = set_aside.map(run => group_of[run])
-  trusted = List
-    .filled_by(net.links.size, run => Size(run))
-    .filter(run => net.links[run].is_used and not set_aside.has(run))
-  for run in trusted {
-    (from, to) = net.ends(run)
-    capacity = u32(if blamed_groups.has(group_of[run]) { equal.size + 1 } else { 1 })
+  blamed_groups = set_aside.map(suspect => group_of.at(suspect))
+  trusted = in_use(net).filter(suspect => not set_aside.has(suspect))
+  for suspect in trusted {
+    (from, to) = ends(net, suspect)
+    capacity = u32(if blamed_groups.has(group_of.at(suspect)) { equal.size + 1 } else { 1 })
     pipes.push(Pipe { from, to, capacity })
     pipes.push(Pipe { from: to, to: from, capacity })
   }
 
   parts = uncut_parts(pipes, source, sink)
   Doubt {
-    mistakes: equal.map(step => step.run).filter(run => is_cut(parts, net.ends(run))),
-    rivals: trusted.filter(run => is_cut(parts, net.ends(run))),
+    mistakes: equal.map(one => one.suspect).filter(suspect => is_cut(parts, ends(net, suspect))),
+    rivals: trusted.filter(suspect => is_cut(parts, ends(net, suspect))),
   }
 }
 
-fn is_cut(parts: [u32], ends: (Size, Size)) -> Bool { parts[ends.0] != parts[ends.1] }
+fn in_use(net: Network) -> List<Suspect> {
+  is_used = BySuspect {
+    runs: net.links.map(link => link.is_used),
+    known_heights: net.known.map(height => height is not none),
+  }
+
+  is_used.suspects_where(used => used)
+}
+
+// Returns the nodes at a suspect's start and end. Node 0 is the marker at height zero, and each
+// other marker has a node of its own, even if it's fixed.
+fn ends(net: Network, suspect: Suspect) -> (Size, Size) {
+  match suspect {
+    :run(run) => (net.links[run].from + 1, net.links[run].to + 1)
+    :known_height(marker) => (0, marker + 1)
+  }
+}
+
+fn is_cut(parts: [u32], nodes: (Size, Size)) -> Bool { parts[nodes.0] != parts[nodes.1] }
 
 // Returns a label for each node, which it shares with those that no minimum cut parts it from. The
 // sink is the last node.
