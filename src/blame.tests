@@ -1,7 +1,7 @@
 import random
-import ./network { Height }
-import ./networks
 import ./adjustment
+import ./network { Height, Network }
+import ./networks
 
 // Returns the verdict on a level network in which these runs are off by so many meters.
 fn verdict_on(take net: Network, mistakes: [(Size, Height)]) -> Verdict {
@@ -109,7 +109,7 @@ test "a run that looked worst at first is cleared if other mistakes explain it" 
   mistakes: List<(Size, Height)> = [(1, 0.1), (2, 0.1), (7, -0.1), (8, -0.1)]
   for (run, rise) in mistakes { net.links[run].rise = rise }
 
-  expect worst_failure(Lineup.of(Fit.of(net)), 2)?.suspect == Suspect.run(0)
+  expect Lineup.of(Fit.of(net)).worst_failure(2)?.suspect == Suspect.run(0)
   expect blamed(net, []).sorted() == [[1], [2], [7], [8]]
 
   // A larger mistake is found before run 0 is cleared, and is then sized again with its help. That
@@ -242,7 +242,7 @@ test "two large mistakes blame every suspect of every smallest explanation" (see
 
 // Whether nothing fails, once some one suspect of each finding is set aside along with `chosen`.
 fn can_explain(all: Lineup, findings: [Finding], chosen: [Suspect]) -> Bool {
-  first = findings.first() else return worst_failure(all.without(chosen), 2) is none
+  first = findings.first() else return all.without(chosen).worst_failure(2) is none
   first.suspects()
     .any(suspect => not chosen.has(suspect) and can_explain(all, findings[1..], chosen + [suspect]))
 }
@@ -250,7 +250,7 @@ fn can_explain(all: Lineup, findings: [Finding], chosen: [Suspect]) -> Bool {
 fn expect_explained(take net: Network) {
   fit = Fit.of(net)
   (verdict, all) = (Verdict.of(fit, 2), Lineup.of(fit))
-  expect verdict.findings.is_empty() == (worst_failure(all, 2) is none)
+  expect verdict.findings.is_empty() == (all.worst_failure(2) is none)
   expect verdict.has_more or can_explain(all, verdict.findings, [])
 }
 

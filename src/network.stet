@@ -22,8 +22,6 @@ pub data Network { known: List<Height?>, links: List<Link> }
 // A run, walked in the direction that it was drawn or against it.
 pub data Step { run: Size, is_forward: Bool }
 
-pub fn Step.reversed(self) -> Step { Step { run: @run, is_forward: not @is_forward } }
-
 pub const ground = 0
 
 pub fn Network.node_count(self) -> Size { @known.size + 1 }
