@@ -62,7 +62,7 @@ fn App.accept_suggestion(edit self) {
 
   if not is_added { return }
   @say("Added {wording.run_title(@survey.value, @survey.runs.size - 1)}.")
-  @select(0)
+  if @row_count() > 0 { @select(0) }
 }
 
 // Opens a page with its first row selected, and leaves the cursor alone.
@@ -75,26 +75,20 @@ fn App.turn_to(edit self, page: Page) {
 // Opens a page as its number key does. Suggestions and mistakes are ranked, so the cursor goes to
 // the first. On the other pages it stays, and chooses the row.
 pub fn App.open_page(edit self, page: Page) {
+  left = @selected_row()
+  @turn_to(page)
   match page {
-    :runs => {
-      run = @run_to_open_on()
-      @turn_to(page)
-      @selected = run
-    }
-    :suggest | :blame => @go_to(page, 0)
-    :loops | :heights => {
-      @turn_to(page)
-      @select_at_cursor()
-    }
+    :runs => @selected = @run_to_open_on(left)
+    :suggest | :blame => if @row_count() > 0 { @select(0) }
+    :loops | :heights => @select_at_cursor()
   }
 }
 
-// That's the selected row's first run, unless the cursor is on some other run, and not on that one
-// or on a known height that the row names.
-fn App.run_to_open_on(self) -> Size {
-  Row { markers, runs, .. } = @selected_row()
-  first = runs.first()
-  if first is some(run) and (@is_on_run(run) or @is_on_marker(markers)) { return run }
+// Page 1 keeps to the first run of the row that was left, while the cursor is on that run or on one
+// of the row's markers. Otherwise a run that's under the cursor comes before it.
+fn App.run_to_open_on(self, left: Row) -> Size {
+  first = left.runs.first()
+  if first is some(run) and (@is_on_run(run) or @is_on_marker(left.markers)) { return run }
   @survey.runs.find_where(run => run.route.has(@cursor)) else first else 0
 }
 
@@ -113,13 +107,13 @@ pub fn App.move_selection(edit self, rows: Int) {
 // Selects a row, and takes the cursor to its first marker, or else to the middle of its first run.
 fn App.select(edit self, index: Size) {
   @selected = index
-  row = @selected_row()
-  if row.markers.first() is some(marker) {
-    @cursor = @survey.markers.key_at(marker)
+  row = @row(index)
+  @cursor = if row.markers.first() is some(marker) {
+    @survey.markers.key_at(marker)
   } else if row.runs.first() is some(run) {
-    @cursor = middle(@survey.runs[run].route)
-  } else if not row.new_route.is_empty() {
-    @cursor = middle(row.new_route)
+    middle(@survey.runs[run].route)
+  } else {
+    middle(row.new_route)
   }
 }
 
@@ -187,7 +181,7 @@ pub fn App.activate(edit self) {
     :loops => @go_to(:runs, runs.first_where(run => @is_on_run(run)) else runs[0])
     :blame => if runs.is_empty() { @go_to(:heights, markers[0]) } else { @go_to(:runs, runs[0]) }
     :heights => {
-      @select(@selected)
+      if @row_count() > 0 { @select(@selected) }
       @fix_height()
     }
   }
