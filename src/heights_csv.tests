@@ -1,7 +1,8 @@
 import random
 import ./app { App }
 import ./driver { Driver }
-import ./network { Height }
+import ./network { Height, Network }
+import ./networks
 import ./sample
 import ./surveys { leveled, street }
 
@@ -87,7 +88,22 @@ test "a name is quoted only if it needs to be" {
 
 test "an empty map has only the first line" { expect csv_of(Survey()) == header }
 
-test "every line says what page 5 does" (seed: u64) {
+// This model doesn't look for loops. It takes each run away, and sees which markers lose their
+// heights. Of the runs that this marker needs, the nearest is the one that the fewest others need.
+fn nearest_needed_run(net: Network, marker: Size) -> Int? {
+  List
+    .filled_by(net.links.size, run => run)
+    .filter(run => networks.parts(net, [run])[marker] >= 0)
+    .min_by(run => networks.parts(net, [run]).count(label => label >= 0))
+}
+
+fn status_by_model(net: Network, marker: Size) -> Str {
+  if net.known[marker] is not none { return "fixed" }
+  if networks.parts(net, [])[marker] >= 0 { return "no height" }
+  if nearest_needed_run(net, marker) is none { "adjusted" } else { "unchecked" }
+}
+
+test "every line says what page 5 does, and both agree with a model" (seed: u64) {
   var current = surveys.town(seed), rng = random.new(seed)
   current.accuracy = 0.7
   for run in 0..current.runs.size {
@@ -96,18 +112,25 @@ test "every line says what page 5 does" (seed: u64) {
     }
   }
 
+  net = current.measured_network()
   var planner = Driver(current, (80, 40)), expected = copy header
   _ = planner.press("5\x1b[5~")
   for marker in 0..current.markers.size {
     name = wording.marker_name(current, marker)
-    words = planner.panel_after("").words().map(word => copy word)
+    panel = planner.panel_after("")
+    words = panel.words().map(word => copy word)
     row = words.find(name) else panic("page 5 doesn't list {name}")
-    expected.add(match (words[row + 1][..], words[row + 2][..]) {
-      ("-", _) => "{name},,,no height\n"
-      (height, "fixed") => "{name},{height},,fixed\n"
-      (height, mm) if words.has("rests") => "{name},{height},{mm},unchecked\n"
-      (height, mm) => "{name},{height},{mm},adjusted\n"
-    })
+    (numbers, status) = match (words[row + 1][..], words[row + 2][..]) {
+      ("-", _) => (copy ",", "no height")
+      (height, "fixed") => ("{height},", "fixed")
+      (height, mm) => ("{height},{mm}", if words.has("rests") { "unchecked" } else { "adjusted" })
+    }
+
+    expected.add("{name},{numbers},{status}\n")
+    expect status == status_by_model(net, marker)
+    if status == "unchecked" and nearest_needed_run(net, marker) is some(run) {
+      expect panel.contains("It rests on #{run + 1} ")
+    }
 
     _ = planner.press("\t")
   }
