@@ -148,6 +148,18 @@ pub fn Checks.grade(self, run: Size) -> Grade {
   if @group_size(group) == 1 { :located } else { :caught }
 }
 
+// Returns, for each node, the last unchecked run on the way to it from its root.
+pub fn Checks.last_unchecked_runs(self) -> List<Size?> {
+  var by_node = List<Size?>.filled(@net.node_count(), none)
+  for node, arrival in @forest.arrivals {
+    step = arrival.step else continue
+    is_unchecked = @grade(step.run) is :unchecked
+    by_node[node] = if is_unchecked { step.run } else { by_node[@net.start_node(step)] }
+  }
+
+  by_node
+}
+
 // Returns all of the runs in these groups, in order.
 pub fn Checks.runs_in(self, wanted: Set<Size>) -> List<Size> {
   claim every run in result { run < @group_of.size }

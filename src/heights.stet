@@ -2,6 +2,17 @@
 import ./results { Results }
 import ./tolerance
 
+// An unchecked height comes with the nearest unchecked run that it rests on.
+pub type Status = fixed | no_height | unchecked(Size) | adjusted
+
+pub fn status(results: Results, marker: Size) -> Status {
+  net = results.fit.checks.net
+  if net.known[marker] is not none { return :fixed }
+  if results.fit.adjusted.heights[marker] is none { return :no_height }
+  run = results.last_unchecked_runs[net.node(marker)] else return :adjusted
+  :unchecked(run)
+}
+
 // Returns none if the marker has no height.
 pub fn height_digits(results: Results, marker: Size) -> Text? {
   results.fit.adjusted.heights[marker].map(height => height.text())
@@ -9,11 +20,8 @@ pub fn height_digits(results: Results, marker: Size) -> Text? {
 
 // The standard error in millimeters. Returns none if the marker is fixed, or has no height.
 pub fn error_digits(results: Results, marker: Size) -> Text? {
+  if status(results, marker) is :fixed | :no_height { return none }
   fit = results.fit
-  if fit.checks.net.known[marker] is not none or fit.adjusted.heights[marker] is none {
-    return none
-  }
-
   variance = fit.adjusted.variances.from_ground[fit.checks.net.node(marker)]
   tolerance.standard_error_mm(results.accuracy, variance).to_fixed(1)
 }

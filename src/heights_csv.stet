@@ -1,22 +1,29 @@
 // The heights that page 5 shows, as CSV.
 import csv
-import ./checks { Checks }
-import ./heights
+import ./heights { Status }
 import ./results { Results }
 import ./survey { Survey }
 import ./wording
 
 const column_names: List<Text> = ["marker", "height", "error_mm", "status"]
 
-table Status | text: Str {
-  fixed      | "fixed"
-  no_height  | "no height"
-  unchecked  | "unchecked"
-  adjusted   | "adjusted"
+// What the last column can have.
+table StatusWord | text: Str {
+  fixed          | "fixed"
+  no_height      | "no height"
+  unchecked      | "unchecked"
+  adjusted       | "adjusted"
+}
+
+table word_for(status: Status) -> StatusWord {
+  :fixed        => :fixed
+  :no_height    => :no_height
+  :unchecked(_) => :unchecked
+  :adjusted     => :adjusted
 }
 
 // A marker's line. A number that it doesn't have is blank.
-data Line { name: Text, height: Text, error_mm: Text, status: Status }
+data Line { name: Text, height: Text, error_mm: Text, status: StatusWord }
 
 pub fn encode(current: Survey, results: Results) -> Text {
   proved require current.is_measured_as(results.fit.checks.net)
@@ -50,30 +57,12 @@ fn lines(current: Survey, results: Results) -> List<Line> {
     }
   }
 
-  net = results.fit.checks.net
-  is_unchecked = rests_on_unchecked_run(results.fit.checks)
   List.filled_by(current.markers.size, marker => Line {
     name: wording.marker_name(current, marker),
     height: heights.height_digits(results, marker) else "",
     error_mm: heights.error_digits(results, marker) else "",
-    status: match results.fit.adjusted.heights[marker] {
-      none => :no_height
-      _ if net.known[marker] is not none => :fixed
-      _ if is_unchecked[net.node(marker)] => :unchecked
-      else => :adjusted
-    },
+    status: word_for(heights.status(results, marker)),
   })
-}
-
-// By node. Page 5 walks back to the root from one marker, which would be slow for them all.
-fn rests_on_unchecked_run(checked: Checks) -> List<Bool> {
-  var by_node = List.filled(checked.net.node_count(), false)
-  for node, arrival in checked.forest.arrivals {
-    step = arrival.step else continue
-    by_node[node] = by_node[checked.net.start_node(step)] or checked.grade(step.run) is :unchecked
-  }
-
-  by_node
 }
 
 // Whether a file has nothing that new heights wouldn't make up for, which is true of an empty one.
@@ -97,7 +86,7 @@ fn is_markers_line(fields: List<Text>) -> Bool {
   [_, height, error_mm, status] = fields else return false
   is_number_or_blank(height)
     and is_number_or_blank(error_mm)
-    and Status.all.any(known => known.text == status)
+    and StatusWord.all.any(known => known.text == status)
 }
 
 fn is_number_or_blank(field: Str) -> Bool { field.is_empty() or field.to_float() is not none }

@@ -74,17 +74,6 @@ pub fn Forest.of(net: Network) -> Forest {
   forest
 }
 
-// Returns the steps that lead from a node's root to it, the last step first.
-pub fn Forest.steps_to(self, net: Network, node: Size) -> List<Step> {
-  var steps = List<Step>(), at = node
-  while @arrivals[at].step is some(step) {
-    steps.push(step)
-    at = net.start_node(step)
-  }
-
-  steps
-}
-
 // Returns the runs on the way through the forest between two nodes that have the same root.
 pub fn Forest.runs_between(self, net: Network, from: Size, to: Size) -> List<Size> {
   var runs = List<Size>(), a = from, b = to

@@ -10,6 +10,7 @@ pub type Results {
   pub readonly accuracy: Accuracy,
   pub readonly verdict: Verdict,
   pub readonly has_loop_over_limit: Bool,
+  pub readonly last_unchecked_runs: List<Size?>,  // by node
 }
   claim @has_loop_over_limit == is_any_loop_over(@fit.checks, @accuracy)
   claim every finding in @verdict.findings { is_fair(@fit.checks, finding.runs) }
@@ -21,6 +22,7 @@ pub fn Results.of(take net: Network, accuracy: Accuracy) -> Results {
   Results {
     verdict: Verdict.of(fit, accuracy),
     has_loop_over_limit: is_any_loop_over(fit.checks, accuracy),
+    last_unchecked_runs: fit.checks.last_unchecked_runs(),
     fit,
     accuracy,
   }

@@ -135,7 +135,7 @@ pub fn height_cell(state: App, marker: Size, column: Size) {
   match column {
     0 => ui.label(wording.marker_name(state.survey.value, marker))
     1 => ui.label(heights.height_digits(results, marker) else "-", align: :right)
-    _ if results.fit.checks.net.known[marker] is not none => ui.label("fixed", align: :right)
+    _ if heights.status(results, marker) is :fixed => ui.label("fixed", align: :right)
     else => ui.label(heights.error_digits(results, marker) else "", align: :right)
   }
 }
@@ -150,20 +150,16 @@ pub fn height_details(edit details: Details, state: App, marker: Size) {
     details.add(warning.text, style: Look.blamed.style())
   }
 
-  fit = state.results.fit
   details.add_heading(wording.marker_name(state.survey.value, marker))
-  if fit.checks.net.known[marker] is not none {
-    return details.add("This height is fixed, and adjustment never changes it.")
-  }
+  status = heights.status(state.results.value, marker)
+  details.add(match status {
+    :fixed => "This height is fixed, and adjustment never changes it."
+    :no_height => "No measured runs lead here from a known height."
+    :unchecked(_) | :adjusted => "Adjusted, with one standard error."
+  })
 
-  if fit.adjusted.heights[marker] is none {
-    return details.add("No measured runs lead here from a known height.")
-  }
-
-  details.add("Adjusted, with one standard error.")
-  steps = fit.checks.forest.steps_to(fit.checks.net, fit.checks.net.node(marker))
-  if steps.first_where(step => fit.checks.grade(step.run) is :unchecked) is some(step) {
-    title = wording.run_title(state.survey.value, step.run)
+  if status is :unchecked(run) {
+    title = wording.run_title(state.survey.value, run)
     details.add("It rests on {title}, which is unchecked.", style: Look.unchecked.style())
   }
 }
