@@ -18,6 +18,10 @@ pub const loop_columns: List<ui.TableColumn> = [
   ui.TableColumn { title: "Limit", width: :fit, align: :right },
 ]
 
+pub fn no_loops(_state: App) -> Text {
+  "No loop is measured yet. On page 1, press Enter to type a run's rise."
+}
+
 // Names the markers in order.
 fn loop_name(current: Survey, net: Network, around: Loop) -> Text {
   var name = wording.marker_name(current, net.start_marker(around.steps[0]))
