@@ -5,9 +5,6 @@ import ./details { Details }
 import ./plan_panel
 import ./results_panel
 
-// The details get this many rows even if they need fewer, so that the list seldom changes its size.
-const usual_detail_rows = 8
-
 // The list's heading, three of its rows and the line below it.
 const min_list_rows = 5
 
@@ -59,17 +56,6 @@ fn page(
     )
 
     ui.separator()
-    selected.show(detail_rows(state, selected, width, height))
+    selected.show(width, room: height - min_list_rows)
   })
-}
-
-fn detail_rows(state: App, selected: Details, width: Size, height: Size) -> Size {
-  is_heights = state.page is :heights
-  usual = usual_detail_rows + if is_heights { results_panel.extra_height_rows(state) } else { 0 }
-  wanted = max(selected.rows(width), usual)
-
-  // While a loop is over its limit, the heights give way before their first warning does.
-  needs_warning = is_heights and state.results.has_loop_over_limit
-  least = if needs_warning { selected.first_paragraph_rows(width) } else { 0 }
-  max(min(wanted, height - min_list_rows), least)
 }

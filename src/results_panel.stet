@@ -8,6 +8,7 @@ import ./heights
 import ./looks { Look }
 import ./loops { Loop }
 import ./network { Network }
+import ./results { Results }
 import ./survey { Survey }
 import ./tolerance { Closure }
 import ./wording
@@ -144,16 +145,22 @@ pub fn height_cell(state: App, marker: Size, column: Size) {
   }
 }
 
-// Two warnings take one more row than the details usually have to spare.
-pub fn extra_height_rows(state: App) -> Size {
-  if heights.warnings(state.results.value).size > 1 { 1 } else { 0 }
+fn add_warnings(edit details: Details, results: Results) {
+  warnings = heights.warnings(results)
+  for i, warning in warnings {
+    details.add(warning.text, style: Look.blamed.style())
+
+    // While a loop is over its limit, the heights give way before their first warning does.
+    if i == 0 and results.has_loop_over_limit { details.keep_whole() }
+  }
+
+  // Below two warnings, an unchecked height takes a row more than is usually reserved. Reserving it
+  // for every marker keeps the list from changing its size as the selection moves.
+  if warnings.size > 1 { details.reserve_another_row() }
 }
 
 pub fn height_details(edit details: Details, state: App, marker: Size) {
-  for warning in heights.warnings(state.results.value) {
-    details.add(warning.text, style: Look.blamed.style())
-  }
-
+  add_warnings(edit details, state.results.value)
   details.add_heading(wording.marker_name(state.survey.value, marker))
   status = heights.status(state.results.value, marker)
   details.add(match status {
