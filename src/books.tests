@@ -132,7 +132,8 @@ test "a bad line changes nothing, and the prompt stays open" {
 
   var planner = Driver(town)
   screen = planner.read("from,to,rise,meters\nJ,K,1.25,\n\n{line}\n")
-  expect screen.lines()[22].starts_with("Line 4: ") and not screen.lines()[22].contains("…")
+  notice = planner.notice_after("")
+  expect notice.starts_with("Line 4: ") and not notice.contains("…")
   expect screen.contains("Field book to read: book.csv")
   expect planner.state.survey.value == town and planner.state.revision == 0
 
@@ -144,7 +145,8 @@ test "a bad line changes nothing, and the prompt stays open" {
 test "bad columns are refused at line 1, and a book of just good ones is read" {
   var planner = Driver(sample.town())
   header = each("from,to,back", "from,to,rise,back,fore", "from,to,rise,Rise")
-  expect planner.read(header).lines()[22].starts_with("Line 1: ")
+  _ = planner.read(header)
+  expect planner.notice_after("").starts_with("Line 1: ")
   _ = planner.press("\x1b")
   expect planner.read("from,to,rise").contains("Book read: 0 filled in, 0 added, 0 already there.")
 }

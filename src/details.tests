@@ -8,30 +8,14 @@ import ./surveys { street }
 
 const sizes: List<(Int, Int)> = [(80, 24), (200, 60)]
 
-// Returns the rows of the panel that are above its line, and those that are below it.
-fn Driver.list_and_details(edit self) -> (List<Text>, List<Text>) {
-  rows = @press("")
-    .lines()
-    .filter(line => line.contains("│"))
-    .map(line => copy (line.split_text("│").last() else "").trim_end())
-  line = rows.find_where(row => row.starts_with("──")) else return (rows, [])
-  (rows[..line], rows[line + 1..])
-}
-
-fn Driver.details_after(edit self, keys: Str, joiner: Str = " ") -> Text {
-  _ = @press(keys)
-  @list_and_details().1.join(joiner)
-}
-
 fn with_names(take current: Survey, names: [Text]) -> Survey {
   for i, square in current.markers.keys() { current.rename_marker(square, names[i]) }
   current
 }
 
-// Counts from 1. The title is above the list.
+// Counts from 1.
 fn Driver.row_of_line_after(edit self, keys: Str) -> Int {
-  _ = @press(keys)
-  1 + @list_and_details().0.size + 1
+  driver.title_rows + @parts_after(keys).list.size + 1
 }
 
 test "the details start on the same row of every page, or one higher with two warnings" {
@@ -108,7 +92,7 @@ test "details are whole unless the list is down to three rows, and are only cut 
 
     shown = planner.details_after(keys, joiner: "\n").trim_end().lines()
     if planner.state.row_count() == 0 { continue }
-    (list, _) = planner.list_and_details()
+    list = planner.parts_after("").list
     expect list.size >= 4 and planner.has_selection_in_view()
     if shown == whole { continue }
 
@@ -121,7 +105,8 @@ test "details are whole unless the list is down to three rows, and are only cut 
 
 // Below the title, only the selected row of the list is underlined or reversed at the panel's edge.
 fn Driver.has_selection_in_view(edit self) -> Bool {
+  below_heading = driver.title_rows + 1
   @frame()
-    .runs()[2..]
+    .runs()[below_heading..]
     .any(line => line.last_items(2).any(run => run.style.reverse or run.style.underline))
 }

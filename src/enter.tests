@@ -67,7 +67,7 @@ fn town_with_mistakes(seed: u64) -> Survey {
 
 // Presses Enter on page 3 or 4, and checks where it leads against the details that were shown.
 fn Driver.expect_enter_leads_to_named(edit self) {
-  details = @panel_after("").split_text("─").last() else ""
+  details = @details_after("")
   was_loop = @state.page is :loops
   _ = @press("\r")
   (current, row) = (@state.survey.value, @state.selected)
@@ -77,7 +77,8 @@ fn Driver.expect_enter_leads_to_named(edit self) {
     expect if was_loop { numbers.has("#{row + 1}") } else { numbers[0] == "#{row + 1}" }
   } else {
     expect @state.page is :heights and @state.cursor == current.markers.key_at(row)
-    expect details.cut_text("'s known height").0.ends_with(" {wording.marker_name(current, row)}")
+    expect details.contains("'s known height")
+      and details.cut_text("'s known height").0.words().last() == wording.marker_name(current, row)
   }
 }
 

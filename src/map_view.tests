@@ -49,7 +49,10 @@ test "a trial draws every run of a long group as blamed" {
 test "just the selected run is highlighted, from end to end" {
   var planner = Driver(surveys.path_with_mistake(3))
   _ = planner.press("\tj")
-  row = planner.frame().runs()[2].filter(run => run.style.reverse and run.text.contains("━"))
+  street_row = driver.title_rows - planner.state.viewport.top
+  row = planner.frame()
+    .runs()[street_row]
+    .filter(run => run.style.reverse and run.text.contains("━"))
   expect row.map(run => run.text) == ["━━━"]
 }
 
@@ -129,7 +132,7 @@ test "the legend is whole at 80 columns, with counts in the thousands" {
   for run in 0..1000 { current.set_rise(run, 1) }
 
   var planner = Driver(current)
-  legend = planner.press("4").lines()[21]
+  legend = planner.legend_after("4")
   for count in ["0 unchecked", "0 caught", "1000 located", "0 blamed", "1000 unmeasured"] {
     expect legend.contains(" {count}")
   }
@@ -142,11 +145,11 @@ test "the legend has every count and its word, at any width that could hold them
   current = measured_town(seed)
   var wide = Driver(current, (200, 24))
   for page in ["1", "4"] {
-    words = wide.press(page).lines()[21].words().map(word => copy word)
+    words = wide.legend_after(page).words().map(word => copy word)
     counts = words[1..].join(" ")
     expect words.size == if page == "1" { 10 } else { 16 }
 
     var narrow = Driver(current, (tui.display_width(counts) + spare_columns % 20, 24))
-    expect narrow.press(page).lines()[21].words().list().join(" ").ends_with(counts)
+    expect narrow.legend_after(page).words().list().join(" ").ends_with(counts)
   }
 }

@@ -67,7 +67,7 @@ test "ten mistakes are listed, and the page says if there are more" {
     List.filled_by(3 * count, run => (run / 3, run / 3 + 1, if run % 3 == 0 { 1 } else { 0 }))
   var planner = Driver(street(count + 1, [0], runs))
   panel = planner.panel_after("4")
-  expect panel.cut_text("─").0.count(" 1000.0") == min(count, 10)
+  expect planner.parts_after("").list.count(row => row.contains(" 1000.0")) == min(count, 10)
   expect panel.contains("There are more than these 10 mistakes.") == (count == 11)
   expect panel.contains("each is less sure") == (count > 1)
 }

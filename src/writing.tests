@@ -12,7 +12,7 @@ with Fs, Disk, FileInfo, FileControl = FakeDisk.new()
 const header = "marker,height,error_mm,status\n"
 
 // Writes heights.csv, and returns the message.
-fn Driver.write(edit self) -> Text { @press("wheights.csv\r").lines()[22].trim() }
+fn Driver.write(edit self) -> Text { @notice_after("wheights.csv\r").trim() }
 
 fn written() -> Text { io.read_text("heights.csv") }
 
@@ -37,9 +37,9 @@ test "the file follows a correction and its undo, and redo is kept" {
 
 test "writing leaves every page as it was, and is no reason to save" {
   var planner = Driver(sample.town())
-  before = planner.press(each("1", "2", "3", "4", "5") + "\t").lines().map(line => copy line)
-  after = planner.press("wheights.csv\r").lines().map(line => copy line)
-  expect after[22].starts_with("Wrote 11 heights") and after[..22] == before[..22]
+  _ = planner.press(each("1", "2", "3", "4", "5") + "\t")
+  before = planner.above_notice()
+  expect planner.write().starts_with("Wrote 11 heights") and planner.above_notice() == before
   expect planner.state.prompt is none and planner.state.revision == 0
 }
 
