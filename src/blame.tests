@@ -173,14 +173,15 @@ test "known heights and runs share the limit on mistakes" {
   expect verdict.markers().size == max_findings - (count - 5)
 }
 
-fn leveled(take net: Network) -> Network {
+// The same network on level ground, with no mistakes.
+fn flattened(take net: Network) -> Network {
   for edit link in net.links { link.rise = 0 }
   net.known = net.known.map(known => known.map(_ => Height.units(0)))
   net
 }
 
 test "one large mistake blames just its group, and nothing if it's unchecked" (seed: u64) {
-  net = leveled(networks.arbitrary(seed))
+  net = flattened(networks.arbitrary(seed))
   checked = Checks.of(net)
   for run, group in checked.group_of {
     expected: List<List<Size>> = if group is some(first) {
@@ -211,7 +212,7 @@ fn smallest_explanations(net: Network) -> List<List<Int>> {
 }
 
 fn with_two_mistakes(seed: u64) -> Network {
-  var net = leveled(networks.arbitrary(seed, max_markers: 5)), rng = random.new(~seed)
+  var net = flattened(networks.arbitrary(seed, max_markers: 5)), rng = random.new(~seed)
   sizes: List<Height> = [10, -10, 10, -10, 17, -20]
   for _ in 0..2 {
     (marker, size) = (rng.below(net.known.size), sizes[rng.below(sizes.size)])

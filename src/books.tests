@@ -193,9 +193,3 @@ test "a book that's read while laying road is a change of its own" {
   _ = planner.press("ku")
   expect planner.state.survey == with_road
 }
-
-test "the help has the key, and still fits" {
-  var planner = Driver()
-  screen = planner.press("?")
-  expect screen.contains("b               Read a field book") and screen.contains("can be traced.")
-}

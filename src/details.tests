@@ -63,10 +63,7 @@ test "a long loop's verdict is whole, and so are its markers and runs if there's
 // A measured town with some mistakes, whose markers' names are of any length up to about 150.
 fn wordy_town(seed: u64) -> Survey {
   var made = surveys.town(seed), rng = random.new(~seed)
-  for run in 0..made.runs.size {
-    made.set_rise(run, if rng.below(5) == 0 { 0.3 } else { 0 })
-  }
-
+  surveys.scatter_rises(edit made, edit rng, surveys.mostly_level)
   longest = 1 + rng.below(30)
   with_names(
     made,

@@ -58,10 +58,7 @@ fn town_with_mistakes(seed: u64) -> Survey {
     }
   }
 
-  for run in 0..made.runs.size {
-    made.set_rise(run, if rng.below(5) == 0 { 0.3 } else { 0 })
-  }
-
+  surveys.scatter_rises(edit made, edit rng, surveys.mostly_level)
   made
 }
 

@@ -1,12 +1,11 @@
 import random
 import ./app { App }
 import ./driver { Driver }
+import ./heights_header { header }
 import ./network { Height, Network }
 import ./networks
 import ./sample
 import ./surveys { leveled, street }
-
-const header = "marker,height,error_mm,status\n"
 
 // Whatever is written has to be replaceable the next day.
 fn csv_of(current: Survey) -> Text {

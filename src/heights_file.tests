@@ -1,11 +1,11 @@
 import file_details
 import system { FakeDisk }
+import ./heights_header { header }
 import ./sample
 import ./survey_file
 
 with Fs, Disk, FileInfo, FileControl = FakeDisk.new()
 
-const header = "marker,height,error_mm,status\n"
 const yesterday = header + "A,1.0000,,fixed\nB,,,no height\nC,,,no height\n"
 const today = header + "A,1.0000,,fixed\nB,2.5000,2.0,unchecked\n"
 

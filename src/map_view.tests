@@ -2,7 +2,7 @@ import random
 import extra/tui { Color }
 import ./driver { Driver }
 import ./grid { Square }
-import ./network { Height, Network }
+import ./network { Network }
 import ./networks
 import ./survey { Survey }
 import ./surveys
@@ -71,8 +71,7 @@ fn color_by_model(net: Network, run: Size) -> Color {
 
 fn measured_town(seed: u64) -> Survey {
   var made = surveys.town(seed), rng = random.new(seed)
-  rises: List<Height?> = [none, 0.5, 0, 0, 0, 0]
-  for run in 0..made.runs.size { made.set_rise(run, rises[rng.below(rises.size)]) }
+  surveys.scatter_rises(edit made, edit rng, [none, 0.5, 0, 0, 0, 0])
   made
 }
 

@@ -3,7 +3,7 @@ import ./grid
 fn at(x: grid.Coordinate) -> Square { Square { x, y: 0 } }
 
 // A straight road of five squares, with a run from A at one end to B in the middle.
-fn street() -> Survey {
+fn one_run() -> Survey {
   var survey = Survey()
   for x in 0..5 { survey.add_road(at(x)) }
   survey.add_marker(at(0), "A")
@@ -13,29 +13,29 @@ fn street() -> Survey {
 }
 
 test "a marker needs a free square of road, and a name of its own" {
-  var survey = street()
+  var survey = one_run()
   expect survey.add_marker(at(9), "C") fails :off_road
   expect survey.add_marker(at(2), "C") fails :has_marker
   expect survey.add_marker(at(3), "A") fails :name_taken
   expect survey.rename_marker(at(2), each("", " ", "a\x1bb")) fails :bad_name
   survey.rename_marker(at(2), "B")
-  expect survey == street() and survey.unused_name() == "C"
+  expect survey == one_run() and survey.unused_name() == "C"
 }
 
 expect [0, 25, 26, 701, 702].map(number => letters(number)) == ["A", "Z", "AA", "ZZ", "AAA"]
 
 test "a run has to follow roads between two markers" {
-  var survey = street()
+  var survey = one_run()
   expect survey.add_run([at(0), at(2)]) fails :broken_route
   expect survey.add_run([at(0), at(1)]) fails :no_marker
   expect survey.add_run([at(0), at(1), at(0)]) fails :same_marker
   expect survey.add_run([at(0), at(-1), at(0), at(1), at(2)]) fails :off_road
   expect survey.remove_road(at(1)) fails :road_in_use
-  expect survey == street()
+  expect survey == one_run()
 }
 
 test "a marker takes its own runs with it, and the others keep their ends" {
-  var survey = street()
+  var survey = one_run()
   survey.add_marker(at(4), "C")
   survey.add_run([at(4), at(3), at(2)])
   survey.remove_marker(at(0))
@@ -43,7 +43,7 @@ test "a marker takes its own runs with it, and the others keep their ends" {
 }
 
 test "a run's length comes from the map unless it's given" {
-  var survey = street()
+  var survey = one_run()
   survey.square_meters = 250
   expect survey.planned_network().links[0].meters == 500
   survey.set_meters(0, 431)
@@ -51,7 +51,7 @@ test "a run's length comes from the map unless it's given" {
 }
 
 test "removing a run or a marker leaves the other runs as they were, in order" {
-  var survey = street()
+  var survey = one_run()
   survey.add_marker(at(4), "C")
   for rise in 1..=3 {
     survey.add_run(List.filled_by(5, x => at(x)))

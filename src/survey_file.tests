@@ -2,11 +2,11 @@ import sim
 import system { FakeDisk }
 import ./surveys
 
-const street = `{"square_meters":50,"accuracy":1.50,"roads":[[0,0],[1,0],[2,0]],`
+const saved_json = `{"square_meters":50,"accuracy":1.50,"roads":[[0,0],[1,0],[2,0]],`
   + `"markers":[{"name":"A","at":[0,0],"height":10.2500},{"name":"B","at":[2,0]}],`
   + `"runs":[{"route":[[0,0],[1,0],[2,0]],"rise":-0.0001,"meters":97}]}`
 
-test "a file is written as it was read" { expect encode(decode(street)) == street }
+test "a file is written as it was read" { expect encode(decode(saved_json)) == saved_json }
 
 test "whatever is entered is read back from the file" (
   seed: u64,
@@ -28,7 +28,7 @@ test "whatever is entered is read back from the file" (
 }
 
 fn reason_after(from: Str, to: Str) -> Text {
-  _ = decode(street.replace(from, to)) catch invalid { return invalid.reason }
+  _ = decode(saved_json.replace(from, to)) catch invalid { return invalid.reason }
   "accepted"
 }
 
@@ -44,9 +44,9 @@ test "a file that breaks a rule is refused, with the place" {
 
 test "a failing disk leaves the old survey or a new one, and doesn't block the next save"
     with Fs, Disk, FileInfo, FileControl = FakeDisk.new() {
-  Fs.files["town.json"] = copy street.bytes
+  Fs.files["town.json"] = copy saved_json.bytes
   (opened, _) = open("town.json")
-  var file = opened, current = decode(street)
+  var file = opened, current = decode(saved_json)
   simulate(() => {
     for meters in [60, 70] {
       current.square_meters = meters
@@ -62,19 +62,19 @@ test "a failing disk leaves the old survey or a new one, and doesn't block the n
 }
 
 fn rescaled(meters: Distance) -> Survey {
-  var changed = decode(street) catch invalid { panic("{invalid.reason}") }
+  var changed = decode(saved_json) catch invalid { panic("{invalid.reason}") }
   changed.square_meters = meters
   changed
 }
 
 test "a file that someone else has changed is kept, even if it's back as it was"
     with Fs, Disk, FileInfo, FileControl = FakeDisk.new() {
-  Fs.files["town.json"] = copy street.bytes
+  Fs.files["town.json"] = copy saved_json.bytes
   (opened, _) = open("town.json")
   var file = opened
   file.save(rescaled(60))
 
-  theirs = each(street, encode(rescaled(99)), "")
+  theirs = each(saved_json, encode(rescaled(99)), "")
   Fs.files["town.json"] = copy theirs.bytes
   for _ in 0..2 {
     expect file.save(rescaled(70)) fails io.Error { reason: :changed, .. }
@@ -87,10 +87,10 @@ test "a file that appears after the start is kept, and once it's gone the save g
     with Fs, Disk, FileInfo, FileControl = FakeDisk.new() {
   (opened, found) = open("town.json")
   var file = opened
-  Fs.files["town.json"] = copy street.bytes
+  Fs.files["town.json"] = copy saved_json.bytes
   expect found is none
   expect file.save(rescaled(60)) fails io.Error { reason: :changed, .. }
-  expect Fs.files["town.json"] == street.bytes
+  expect Fs.files["town.json"] == saved_json.bytes
 
   io.remove("town.json")
   file.save(rescaled(60))

@@ -72,3 +72,11 @@ pub fn town(seed: u64) -> Survey {
 
   made
 }
+
+// The rises of a level town, in which one run in five is wrong.
+pub const mostly_level: List<Height?> = [0.3, 0, 0, 0, 0]
+
+// Gives each run one of these rises, at random.
+pub fn scatter_rises(edit made: Survey, edit rng: random.Rng, rises: [Height?]) {
+  for run in 0..made.runs.size { made.set_rise(run, rises[rng.below(rises.size)]) }
+}

@@ -213,6 +213,14 @@ test "a trial shows whether a mistake would slip through, be caught or be locate
   expect planner.press("xxt9000\r").contains("would slip through")
 }
 
+test "the help has the keys for books and heights, and still fits" {
+  var planner = Driver()
+  screen = planner.press("?")
+  expect screen.contains("b               Read a field book")
+  expect screen.contains("w               Write the heights")
+  expect screen.contains("can be traced.")
+}
+
 test "help takes one key to close, and that key does nothing else" {
   var planner = Driver()
   expect planner.press("?").contains("Undo. Redo.")

@@ -2,14 +2,13 @@
 import io
 import system { FakeDisk }
 import ./driver { Driver }
+import ./heights_csv
+import ./heights_header { header }
 import ./network { Height }
 import ./sample
 import ./surveys { leveled, street }
-import ./heights_csv
 
 with Fs, Disk, FileInfo, FileControl = FakeDisk.new()
-
-const header = "marker,height,error_mm,status\n"
 
 // Writes heights.csv, and returns the message.
 fn Driver.write(edit self) -> Text { @notice_after("wheights.csv\r").trim() }
@@ -97,10 +96,4 @@ test "Esc cancels" {
   var planner = Driver(sample.town())
   _ = planner.press("wheights.csv\x1b")
   expect planner.state.prompt is none and Fs.files.is_empty()
-}
-
-test "the help has the key, and still fits" {
-  var planner = Driver()
-  screen = planner.press("?")
-  expect screen.contains("w               Write the heights") and screen.contains("can be traced.")
 }
