@@ -2,6 +2,7 @@
 import system { FakeDisk }
 import ./driver { Driver }
 import ./grid { Square }
+import ./keyboard { esc, page_down }
 import ./network { Height }
 import ./sample
 import ./survey { Survey }
@@ -34,7 +35,7 @@ test "a book fills in a run that's drawn the other way, and undo takes that back
   expect screen.contains("#14 J→K, 400 m")
     and planner.state.survey.runs[13].route.has(planner.state.cursor)
   expect planner.row_after("", "#14") == ["#14", "J→K", "unchecked", "+1.2500"]
-  expect planner.row_after("5\x1b[6~", "124.3")[..2] == ["K", "124.3101"]
+  expect planner.row_after("5{page_down}", "124.3")[..2] == ["K", "124.3101"]
 
   _ = planner.press("u")
   expect planner.state.survey.value == sample.town()
@@ -99,7 +100,7 @@ test "a repeat is added beside the run that it disagrees with, and a new run tak
   for run in ["#13", "#14", "#17"] { expect planner.row_after("", run)[2] == "caught" }
   expect planner.panel_after("4").contains("The rise of #4 B→E is about 49.5 mm too high")
   expect planner.state.results.verdict.findings.map(finding => finding.runs) == [[3]]
-  expect planner.row_after("5\x1b[6~", "124.3")[..2] == ["K", "124.3135"]
+  expect planner.row_after("5{page_down}", "124.3")[..2] == ["K", "124.3135"]
 
   _ = planner.press("u")
   expect planner.state.survey.value == sample.town()
@@ -147,7 +148,7 @@ test "bad columns are refused at line 1, and a book of just good ones is read" {
   header = each("from,to,back", "from,to,rise,back,fore", "from,to,rise,Rise")
   _ = planner.read(header)
   expect planner.notice_after("").starts_with("Line 1: ")
-  _ = planner.press("\x1b")
+  _ = planner.press(esc)
   expect planner.read("from,to,rise").contains("Book read: 0 filled in, 0 added, 0 already there.")
 }
 
@@ -181,7 +182,7 @@ test "a path may lead anywhere, and Esc cancels" {
   Fs.files["/tmp/field books/day 1.csv"] = copy "from,to,rise\nJ,K,1".bytes
   var planner = Driver(sample.town())
   keys = "b" + each(" /tmp/field books/day 1.csv ", "../tmp/field books/day 1.csv")
-  expect not planner.press(keys + "\x1b").contains("Field book") and planner.state.revision == 0
+  expect not planner.press(keys + esc).contains("Field book") and planner.state.revision == 0
   expect planner.press(keys + "\r").contains("1 filled in")
 }
 

@@ -1,6 +1,7 @@
 // How much room the details below the list get.
 import random
 import ./driver { Driver }
+import ./keyboard { clear_line, page_up }
 import ./network { Height }
 import ./sample
 import ./survey { Survey }
@@ -21,7 +22,7 @@ fn Driver.row_of_line_after(edit self, keys: Str) -> Int {
 test "the details start on the same row of every page, or one higher with two warnings" {
   var planner = Driver(sample.town())
   for page in 1..=5 { expect planner.row_of_line_after("{page}") == 13 }
-  expect planner.row_of_line_after("\x1b[5~\r\x15112.58\r") == 12
+  expect planner.row_of_line_after("{page_up}\r{clear_line}112.58\r") == 12
   expect planner.details_after("").count("in the adjustment") == 2
 }
 

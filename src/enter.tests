@@ -1,6 +1,7 @@
 // Where Enter leads from the pages of loops and blame.
 import random
 import ./driver { Driver }
+import ./keyboard { clear_line, esc, page_down, shift_tab }
 import ./network { Height }
 import ./sample
 import ./survey { Survey }
@@ -9,9 +10,9 @@ import ./wording
 
 test "Enter asks for the blamed rise after a change or an undo on page 4" {
   var planner = Driver(sample.town())
-  _ = planner.press("f\x15112.58\r4")
+  _ = planner.press("f{clear_line}112.58\r4")
   expect planner.state.row_count() == 2
-  _ = planner.press(each("f\x15112.48\r", "u"))
+  _ = planner.press(each("f{clear_line}112.48\r", "u"))
   expect planner.state.row_count() == 1
   expect planner.press("\r\r").contains("Rise of #4 B→E in m")
 }
@@ -23,7 +24,7 @@ test "Enter opens the blamed run after the cursor has left it" {
 
 test "Enter opens a run of the selected loop, though the cursor is on another" {
   var planner = Driver(sample.town())
-  expect planner.panel_after("\x1b[6~\t\t").contains("#13 C→J, ")
+  expect planner.panel_after("{page_down}\t\t").contains("#13 C→J, ")
   expect planner.panel_after("3").contains("A→D→E→B→A Runs")
   _ = planner.press("\r")
   expect planner.state.page is :runs and [1, 3, 4, 6].has(planner.state.selected + 1)
@@ -79,10 +80,9 @@ fn Driver.expect_enter_leads_to_named(edit self) {
   }
 }
 
-const steps = [
-  "h", "j", "k", "l", "H", "J", "K", "L", "\t", "\x1b[Z", "u", "U", "X", "f\x15\r\x1b",
-  "f\x152\r\x1b",
-]
+const moves: List<Text> = ["h", "j", "k", "l", "H", "J", "K", "L", "\t", shift_tab]
+const changes: List<Text> = ["u", "U", "X", "f{clear_line}\r{esc}", "f{clear_line}2\r{esc}"]
+const steps = moves + changes
 
 test "wherever the cursor is, and whatever has changed, Enter leads to what the row names" (
   seed: u64,

@@ -2,6 +2,7 @@ import random
 import ./app { App }
 import ./driver { Driver }
 import ./heights_header { header }
+import ./keyboard { page_up }
 import ./network { Height, Network }
 import ./networks
 import ./sample
@@ -113,7 +114,7 @@ test "every line says what page 5 does, and both agree with a model" (seed: u64)
 
   net = current.measured_network()
   var planner = Driver(current, (80, 40)), expected = copy header
-  _ = planner.press("5\x1b[5~")
+  _ = planner.press("5{page_up}")
   for marker in 0..current.markers.size {
     name = wording.marker_name(current, marker)
     panel = planner.panel_after("")

@@ -4,6 +4,7 @@ import ./adjustment { Adjustment }
 import ./checks { Checks }
 import ./driver { Driver }
 import ./grid { Square }
+import ./keyboard { clear_line }
 import ./network { Height }
 import ./networks
 import ./sample
@@ -106,7 +107,7 @@ test "Enter on a row with no run opens the heights at its marker, which can then
   expect planner.state.page is :heights and planner.state.selected == 2
   expect panel.contains("C 104.0300 fixed D 101.0100")
 
-  expect planner.panel_after("\r\x15\r").contains("C 104.0000 1.7 D 101.0000")
+  expect planner.panel_after("\r{clear_line}\r").contains("C 104.0000 1.7 D 101.0000")
   expect planner.panel_after("4").starts_with("No run stands out")
   expect planner.panel_after("u").contains("C's known height is about 30.0 mm too high.")
 }

@@ -8,6 +8,7 @@ import server/scenarios {
 }
 import ./driver { Driver }
 import ./heights_csv
+import ./keyboard { clear_line, ctrl_c, ctrl_z, esc }
 
 fn screen(process: HostProcess) -> Text {
   var pane = tui.Pane.new(80, 24, 0)
@@ -35,7 +36,7 @@ fn saved_markers() -> Size {
 test "a survey is saved at the end, and opened again" with scenarios {
   scenarios.run(main, autostart: false, () => {
     first = start()
-    first.type_text("dmLm\x1brH\rq")
+    first.type_text("dmLm{esc}rH\rq")
     expect first.wait_for_exit(2s) == 0 and saved_markers() == 2
     press(start(), "", "1 unchecked")
   })
@@ -54,7 +55,7 @@ test "changes are saved as they're made, so a kill doesn't lose them" with scena
 test "a change is saved within half a second, even while keys keep coming" with scenarios {
   scenarios.run(main, autostart: false, () => {
     process = start()
-    for (keys, markers) in [("dm\x1b", 1), ("u", 0), ("U", 1)] {
+    for (keys, markers) in [("dm{esc}", 1), ("u", 0), ("U", 1)] {
       process.type_text(keys)
       for _ in 0..10 {
         _ = tasks.sleep(50ms)
@@ -76,9 +77,18 @@ fn start_with_slow_book() -> HostProcess {
   start()
 }
 
-const slow_key = "\x1bbslow/book.csv\r"
+const slow_key = "{esc}bslow/book.csv\r"
 
-const changes = ["dK", "x", "m\x15Z\r", "f\x15\r", "2\r", "u", "U", "s\x15250\r"]
+const changes = [
+  "dK",
+  "x",
+  "m{clear_line}Z\r",
+  "f{clear_line}\r",
+  "2\r",
+  "u",
+  "U",
+  "s{clear_line}250\r",
+]
 
 test "whatever has been shown is saved within half a second, however long the next key takes" (
   steps: [(u8, u8); 4],
@@ -87,7 +97,7 @@ test "whatever has been shown is saved within half a second, however long the ne
     process = start_with_slow_book()
     var model = Driver(sample.town()), pause = 0ms
     for (choice, ticks) in steps {
-      keys = "\x1b" + changes[choice % changes.size]
+      keys = esc + changes[choice % changes.size]
       process.type_text(keys)
       _ = model.press(keys)
       pause = 2ms * (ticks % 250)
@@ -160,11 +170,11 @@ test "a change that's made during a save is saved too, by Ctrl-Z and the end as 
     process = start()
     set_disk_fault(:slow(80ms), optional: true)
     if is_full { main_host().edit_disk(disk => disk.free_bytes = 0) }
-    for i, keys in ["dm", "Lm", "Lm\x1a", "Lm"] {
+    for i, keys in ["dm", "Lm", "Lm{ctrl_z}", "Lm"] {
       process.type_text(keys)
 
       // Keys that come before it has resumed are meant for the shell.
-      if keys.ends_with("\x1a") { _ = tasks.sleep(2s) }
+      if keys.ends_with(ctrl_z) { _ = tasks.sleep(2s) }
       _ = tasks.sleep(2ms * pauses[i])
     }
 
@@ -177,7 +187,7 @@ test "a change that's made during a save is saved too, by Ctrl-Z and the end as 
 test "the last change is saved after Ctrl-C or a signal" with scenarios {
   scenarios.run(main, autostart: false, () => {
     first = start()
-    first.type_text("dm\x03")
+    first.type_text("dm{ctrl_c}")
     expect first.wait_for_exit(2s) == 130 and saved_markers() == 1
 
     second = start()
@@ -219,7 +229,7 @@ test "work that can't be saved is printed whole, and the other version is kept" 
     process = start("--sample town.json")
     expect becomes_true(1s, () => saved_markers() == 12)
     write_file("town.json", "someone else's")
-    press(process, "s\x15250\r", "NOT SAVED")
+    press(process, "s{clear_line}250\r", "NOT SAVED")
     process.type_text("q")
     expect process.wait_for_exit(2s) == 1 and read_file("town.json") == "someone else's"
 
@@ -289,7 +299,7 @@ test "what a book brings in is saved, and the book is left as it was" with scena
     // The survey's own file is no book, and keys that are typed ahead wait for the reading.
     expect becomes_true(1s, () => saved_markers() == 12)
     press(process, "btown.json\r", "Line 1: ")
-    press(process, "\x15books/day1.csv\r5", "Height, m")
+    press(process, "{clear_line}books/day1.csv\r5", "Height, m")
 
     var measured = sample.town()
     measured.set_rise(13, 1.25)
@@ -311,8 +321,8 @@ test "the heights are written each evening to the same path, and no work is writ
     write_file("day2.csv", book)
     second = start()
     press(second, "bday2.csv\rwday2.csv\r", "isn't replaced")
-    press(second, "\x15town.json\r", "That's where the survey is kept.")
-    press(second, "\x15heights.csv\r", "Wrote 12 heights")
+    press(second, "{clear_line}town.json\r", "That's where the survey is kept.")
+    press(second, "{clear_line}heights.csv\r", "Wrote 12 heights")
     second.type_text("q")
     expect second.wait_for_exit(2s) == 0 and saved_markers() == 12 and read_file("day2.csv") == book
     expect (read_file("heights.csv") else "").contains("\nK,124.3101,2.5,unchecked\n")
@@ -323,7 +333,7 @@ test "the heights can't take the place of a survey that isn't saved yet" with sc
   scenarios.run(main, autostart: false, () => {
     process = start(each("town.json", "./town.json"))
     press(process, "w./town.json\r", "That's where the survey is kept.")
-    press(process, "\x15heights.csv\r", "Wrote 0 heights.")
+    press(process, "{clear_line}heights.csv\r", "Wrote 0 heights.")
     expect read_file("town.json") is none
     process.type_text("dmq")
     expect process.wait_for_exit(2s) == 0 and saved_markers() == 1

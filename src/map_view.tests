@@ -2,6 +2,7 @@ import random
 import extra/tui { Color }
 import ./driver { Driver }
 import ./grid { Square }
+import ./keyboard { esc, page_up }
 import ./network { Network }
 import ./networks
 import ./survey { Survey }
@@ -20,7 +21,7 @@ test "a located run doesn't hide an unchecked one on the same road, even if it's
 
 test "an unchecked run shows, even if its markers and the cursor cover it" {
   var planner = Driver()
-  _ = planner.press(each("dmjm\x1brk\r\x1b", "dmjjm\x1brkk\r\x1b\t"))
+  _ = planner.press(each("dmjm{esc}rk\r{esc}", "dmjjm{esc}rkk\r{esc}\t"))
   expect planner.map_styles().any((_, style) => style.color == :red)
 }
 
@@ -116,7 +117,7 @@ test "every run shows on the map, unless more urgent ones cover it" (seed: u64) 
 
   // The last keys begin a run at the first marker, and draw it around the town.
   var planner = Driver(current)
-  for keys in ["1", "\t", "2", "\t", "3", "4", "5\x1b[5~r", "ll", "jj", "H", "K"] {
+  for keys in ["1", "\t", "2", "\t", "3", "4", "5{page_up}r", "ll", "jj", "H", "K"] {
     _ = planner.press(keys)
     styles = planner.map_styles()
     for run, look in looks.on_page(planner.state) {

@@ -1,5 +1,6 @@
 import ./driver { Driver }
 import ./grid { Square }
+import ./keyboard { clear_line, esc, page_up }
 import ./sample
 import ./survey { Survey }
 import ./surveys { street }
@@ -48,7 +49,8 @@ test "a run's details give its correction, and what its grade means" {
 
 test "a finer accuracy lowers a run's limit, and each blamed run says that it is" {
   var planner = every_grade()
-  expect planner.panel_after("c\x150.5\r").contains("Adjusted by 0.0 mm. A mistake over 1.6 mm")
+  expect planner.panel_after("c{clear_line}0.5\r")
+    .contains("Adjusted by 0.0 mm. A mistake over 1.6 mm")
   for _ in 0..2 {
     expect planner.panel_after("\t").contains("Blamed for a mistake.")
   }
@@ -59,7 +61,7 @@ test "a finer accuracy lowers a run's limit, and each blamed run says that it is
 test "a trial names the whole group, and goes by the survey's accuracy" {
   var planner = Driver(surveys.path_with_mistake(8))
   expect planner.panel_after("t\r").ends_with("#6 F→G or 2 others.")
-  expect planner.panel_after("c\x1520\rt-80\r").ends_with(
+  expect planner.panel_after("c{clear_line}20\rt-80\r").ends_with(
     "If #1 A→B were -80 mm off It would slip through. Heights would be wrong by up to 70 mm."
   )
 }
@@ -106,7 +108,7 @@ test "a suggested repeat has its run's given length, and so the same weight" {
 test "a suggestion is ranked by its given length, and gets none if its run has none" {
   // From A, it's two squares west to B and four east to C.
   var planner = Driver()
-  _ = planner.press("dmhhmLlm\x1bhhhhf100\rrhh\r\x1bg5000\rllrllll\r\x1b")
+  _ = planner.press("dmhhmLlm{esc}hhhhf100\rrhh\r{esc}g5000\rllrllll\r{esc}")
   panel = planner.panel_after("2")
   expect panel.contains("A→C 400 m checks 1 A→B 5.0 km checks 1")
   expect planner.press("\r").contains("Added #3 A→C")
@@ -157,7 +159,7 @@ test "a command acts on the selected run, and no other" {
     .contains("If #4 C→D were 50 mm off It would slip through.")
 
   // The selection stays, since the next run already has a rise.
-  _ = planner.press("\x1b[5~\tv\x153\rg750\r")
+  _ = planner.press("{page_up}\tv{clear_line}3\rg750\r")
   runs = planner.state.survey.runs
   expect runs.map(run => run.rise) == [0, 3, -0.254, none]
   expect runs.map(run => run.meters) == [none, 750, none, none]

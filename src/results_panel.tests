@@ -1,5 +1,6 @@
 import random
 import ./driver { Driver }
+import ./keyboard { clear_line, page_down, page_up, shift_tab }
 import ./network { Height }
 import ./survey { Survey }
 import ./surveys { street }
@@ -26,7 +27,7 @@ test "a mismatch is flagged once it's over its limit, whichever its sign" {
 test "a loop's limit goes by the survey's accuracy, and its runs are listed" {
   var planner = repeats([1, 1.01])
   expect planner.panel_after("3").contains("A→B→A ! +10.0 9.3")
-  panel = planner.panel_after("c\x154\r")
+  panel = planner.panel_after("c{clear_line}4\r")
   expect panel.contains("A→B→A +10.0 18.6") and panel.contains("Loop, 2.0 km")
   expect panel.contains("Runs #2 #1")
 }
@@ -85,14 +86,14 @@ test "with nothing blamed, it still warns of a loop that's over its limit" {
 test "with nothing blamed, it says where a mistake could still hide" {
   var planner = Driver(street(4, [0], [(0, 1, 0), (1, 2, 0), (2, 3, none), (0, 1, none)]))
   expect planner.panel_after("4") == "No loop is measured yet, so no mistake could show."
-  expect planner.panel_after("1\x1b[6~\r0\r4")
+  expect planner.panel_after("1{page_down}\r0\r4")
     == "No run stands out as a mistake. One could still hide in 1 unchecked run."
 }
 
 test "a height's standard error goes by the survey's accuracy" {
   var planner = Driver(street(6, [0], [(0, 1, 1), (1, 4, 2)]))
   expect planner.panel_after("5").contains("A 0.0000 fixed B 1.0000 2.0 C - D - E 3.0000 4.0 F -")
-  expect planner.panel_after("c\x150.7\r").contains("B 1.0000 0.7 C - D - E 3.0000 1.4 F -")
+  expect planner.panel_after("c{clear_line}0.7\r").contains("B 1.0000 0.7 C - D - E 3.0000 1.4 F -")
 }
 
 test "a height says whether it's fixed, missing or rests on an unchecked run" {
@@ -148,14 +149,14 @@ test "each loop has its own row, details and runs" {
   panel = planner.panel_after("3")
   expect panel.contains("D→E ! -50.0 6.6 A→B→C ! +1000.0 9.3")
   expect panel.ends_with("A→B→C Runs #1 #2") and planner.state.highlighted_runs() == [0, 1]
-  expect planner.panel_after("\x1b[Z").ends_with("D→E Runs #3")
+  expect planner.panel_after(shift_tab).ends_with("D→E Runs #3")
   expect planner.state.highlighted_runs() == [2]
 }
 
 test "the title warns of blame only while there is some" {
   var planner = repeats([1, 1, 1.05])
   expect planner.press("").contains("4 Blame!")
-  expect planner.press("4\r\r\x151\r").contains("4 Blame ")
+  expect planner.press("4\r\r{clear_line}1\r").contains("4 Blame ")
 }
 
 test "Enter fixes the height of the selected marker, wherever the cursor is" {
@@ -180,13 +181,14 @@ const loop_warning =
 test "a loop that's over its limit marks the title and the heights, though nothing is blamed" {
   is_over = each(true, false)
   var planner = drifting_ring(if is_over { 0.0045 } else { 0 })
-  expect planner.panel_after("3\x1b[6~\x1b[6~").contains("! +90.0 29.4") == is_over
+  expect planner.panel_after("3{page_down}{page_down}").contains("! +90.0 29.4") == is_over
   screen = planner.press("")
   expect screen.contains("3 Loops!") == is_over and screen.contains("4 Blame ")
   expect screen.contains("× 0 blamed")
 
-  expect planner.panel_after("5\x1b[5~\x1b[5~").contains("{loop_warning} A This height") == is_over
-  panel = planner.panel_after("\x1b[6~")
+  expect planner.panel_after("5{page_up}{page_up}").contains("{loop_warning} A This height")
+    == is_over
+  panel = planner.panel_after(page_down)
   expect panel.contains("K 110.0000") and panel.contains("{loop_warning} K Adjusted") == is_over
 }
 
@@ -218,7 +220,7 @@ test "whenever page 3 flags a loop, so does every title, and no height is withou
     expect planner.press("{page}").contains("3 Loops!") == is_over
   }
 
-  is_blamed = planner.press("\x1b[5~").contains("4 Blame!")
+  is_blamed = planner.press(page_up).contains("4 Blame!")
   for _ in 0..current.markers.size {
     panel = planner.panel_after("")
     expect panel.contains(loop_warning) == (is_over and not is_blamed)

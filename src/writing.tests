@@ -4,6 +4,7 @@ import system { FakeDisk }
 import ./driver { Driver }
 import ./heights_csv
 import ./heights_header { header }
+import ./keyboard { clear_line, esc, page_down }
 import ./network { Height }
 import ./sample
 import ./surveys { leveled, street }
@@ -22,7 +23,7 @@ test "the file follows a correction and its undo, and redo is kept" {
   first = written()
   expect first == heights_csv.encode(sample.town(), planner.state.results.value)
 
-  _ = planner.press("4\r\r\x15-5.2651\r\x1b[6~\r1.25\r")
+  _ = planner.press("4\r\r{clear_line}-5.2651\r{page_down}\r1.25\r")
   expect planner.write() == "Wrote 12 heights."
   lines = written().lines().map(line => copy line)
   expect lines.size == 13
@@ -88,12 +89,12 @@ test "after a bad path the prompt stays open, until Esc" {
   var planner = Driver(sample.town())
   screen = planner.press("w{path}\r")
   expect screen.contains(reason) and screen.contains("Write the heights to:")
-  expect not planner.press("\x1b").contains("Write the heights to:")
+  expect not planner.press(esc).contains("Write the heights to:")
   expect io.list_names(".") == ["books"] and Fs.files.is_empty()
 }
 
 test "Esc cancels" {
   var planner = Driver(sample.town())
-  _ = planner.press("wheights.csv\x1b")
+  _ = planner.press("wheights.csv{esc}")
   expect planner.state.prompt is none and Fs.files.is_empty()
 }
