@@ -2,7 +2,7 @@
 """Opens large surveys in the built program, $PROGRAM, and checks what it finds in them."""
 import random
 
-from sessions import CLEAR_LINE, PAGE_DOWN, Session, street_grid, survey
+from sessions import CLEAR_LINE, PAGE_DOWN, Session, ordinary_grid, street_grid, survey
 
 SIDE = 100
 
@@ -20,9 +20,7 @@ assert "rise" not in session.quit()["runs"][1]
 
 # The same, with the ordinary errors of 200 m runs. Among so many, chance raises false alarms, and
 # looking into those is what takes the time. A real mistake still has to be listed first.
-rng = random.Random(3)
-errors = {i: rng.gauss(0, 0.002 * 0.2**0.5) for i in range(len(pairs))}
-saved, _ = survey(places, pairs, {0}, errors)
+saved = ordinary_grid(SIDE)
 session = Session("honest.json", saved)
 session.press("\t\r" + CLEAR_LINE + f"{saved['runs'][1]['rise'] + 0.05:.4f}\r", "Blamed for a mistake")
 session.press("4", "The rise of #2\xa0M1→M2 is about")

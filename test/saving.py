@@ -5,17 +5,13 @@ This needs the built program, since a computation takes no time in a simulated o
 """
 import json
 import os
-import random
 import select
 import time
 
-from sessions import CLEAR_LINE, Session, street_grid, survey
+from sessions import CLEAR_LINE, Session, ordinary_grid
 
 # With ordinary errors, any change to a marker or a run of this grid takes seconds.
-places, pairs = street_grid(100)
-rng = random.Random(3)
-errors = {i: rng.gauss(0, 0.002 * 0.2**0.5) for i in range(len(pairs))}
-grid, _ = survey(places, pairs, {0}, errors)
+grid = ordinary_grid(100)
 
 
 def watch(session, seconds):

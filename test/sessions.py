@@ -43,6 +43,15 @@ def survey(places, pairs, fixed, errors):
     return saved, heights
 
 
+def ordinary_grid(side):
+    """Returns a survey of a grid with one known height, and the ordinary errors of 200 m runs."""
+    places, pairs = street_grid(side)
+    rng = random.Random(3)
+    errors = {i: rng.gauss(0, 0.002 * 0.2**0.5) for i in range(len(pairs))}
+    saved, _ = survey(places, pairs, {0}, errors)
+    return saved
+
+
 class Session:
     def __init__(self, name, saved, columns=120):
         self.name = name
