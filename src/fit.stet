@@ -34,7 +34,8 @@ pub fn Fit.of(take net: Network) -> Fit {
   checked = Checks.of(net)
   adjusted = Adjustment.of(checked)
   var tests = Map<Size, GroupTest>()
-  for group, run in longest_runs(checked) {
+  for group, longest in longest_runs(checked) {
+    run = longest else continue
     redundancy = adjusted.redundancy(checked.net, run)
     tests[group] = GroupTest {
       suspect: :run(run),
@@ -46,13 +47,14 @@ pub fn Fit.of(take net: Network) -> Fit {
   Fit { checks: checked, adjusted, tests }
 }
 
-// By group.
-fn longest_runs(checked: Checks) -> Map<Size, Size> {
+// By group, and none for a number that isn't a group's.
+fn longest_runs(checked: Checks) -> List<Size?> {
   links = checked.net.links
-  var by_group = Map<Size, Size>()
+  var by_group = List<Size?>.filled(links.size, none)
   for run, link in links {
-    edit longest = by_group.get_or_insert(checked.group_of[run] else continue, run)
-    if link.meters > links[longest].meters { longest = run }
+    group = checked.group_of[run] else continue
+    if by_group[group] is some(other) and links[other].meters >= link.meters { continue }
+    by_group[group] = run
   }
 
   by_group
