@@ -309,6 +309,36 @@ test "what a book brings in is saved, and the book is left as it was" with scena
   })
 }
 
+test "the example in README.md runs as it's shown" with scenarios {
+  scenarios.run(main, autostart: false, () => {
+    process = start("--sample town.json")
+    press(process, "3", "Off, mm")
+    expect screen(process).count("! -") + screen(process).count("! +") == 2
+    press(process, "4", "The rise of #4\u{a0}B→E is about 48.9 mm")
+    press(process, "\r\r{clear_line}-5.2651\r", "3 Loops  4 Blame  5 Heights")
+    press(process, "5", "Height, m")
+    press(process, "wheights.csv\r", "Wrote 11 heights.")
+    process.type_text("q")
+    expect process.wait_for_exit(2s) == 0
+    expect read_file("heights.csv") == """
+      marker,height,error_mm,status
+      A,112.4800,,fixed
+      B,110.1630,1.1,adjusted
+      C,115.8043,1.4,adjusted
+      D,106.3756,1.1,adjusted
+      E,104.8983,1.1,adjusted
+      F,107.3174,1.2,adjusted
+      G,101.6462,1.4,adjusted
+      H,99.8572,1.2,adjusted
+      I,98.2150,,fixed
+      J,123.0647,2.1,unchecked
+      K,,,no height
+      L,96.4647,2.1,unchecked
+
+      """
+  })
+}
+
 test "the heights are written each evening to the same path, and no work is written over"
     with scenarios {
   scenarios.run(main, autostart: false, () => {
