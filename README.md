@@ -32,8 +32,8 @@ and saves the survey there as you work.
 1. Press `3` to see the loops. Two are marked with `!`, because they're over their limits.
 2. Press `4` to see what's to blame. It says "The rise of #4 B→E is about 48.9 mm too high."
 3. Press Enter to go to that run, and Enter again to change its rise. Suppose that you've measured it
-   again. Press Ctrl-U to clear the old rise, type `-5.2651` and press Enter. The `!` marks leave the
-   title.
+   again. Press Ctrl-U to clear the old rise, type `-5.2651` and press Enter. In the title,
+   `3 Loops!` and `4 Blame!` lose their `!`, because no mistake shows now.
 4. Press `5` to see the heights, each with its standard error, which says how far off it's likely to be.
 5. Press `w`, type `heights.csv` and press Enter. It says "Wrote 11 heights."
 6. Press `q` to quit.
