@@ -37,6 +37,9 @@ pub fn save_now() {
     failure is not none or ended is none or SurveyFile.save returned _
   }
 
+  // Whatever is taken from the backlog is answered for, so a failure can't drop it.
+  claim after Backlog.begin_save() returned taken { Backlog.end_save(taken, _) called }
+
   // The file comes first and goes back last, so that an older survey is never saved over a newer.
   var file = wait_for_file()
   begun = Backlog.begin_save()
